@@ -1,0 +1,91 @@
+// The whole story, by age, and the words for a dull year.
+import ../habits { Habit, PerHabit }
+import ../past { Year, first_age }
+import ./childhood
+import ./scene { Episode, Mystery, Scene }
+import ./school
+
+const scenes: List<Scene> = childhood.years + school.years
+
+pub fn scene_at(age: Int) -> read Scene { scenes[age - first_age] }
+
+pub fn episode_at(age: Int) -> read Episode? {
+  :eventful(episode) = scene_at(age) else return none
+  episode
+}
+
+pub fn prompt_at(age: Int) -> Str {
+  match scene_at(age) {
+    :dull(chore) => chore.line
+    :eventful(episode) => episode.prompt
+  }
+}
+
+pub fn choice_at(age: Int, habit: Habit) -> Str {
+  episode = episode_at(age) else return dull_choices.at(habit)
+  episode.ways.at(habit).choice
+}
+
+pub fn outcome_of(year: Year) -> Str {
+  if episode_at(year.age) is some(episode) { return episode.ways.at(year.habit).outcome }
+  outcomes = dull_outcomes.at(year.habit)
+  outcomes[year.age % outcomes.size]
+}
+
+// What a skipped year leaves for you to find. A dull one only shows which habit was in charge.
+pub fn keepsake_of(year: Year) -> Text {
+  match scene_at(year.age) {
+    :dull(chore) => "{chore.relic}, {marks.at(year.habit)}"
+    :eventful(_) => mystery_at(year.age).keepsake(year.habit)
+  }
+}
+
+pub fn mystery_at(age: Int) -> read Mystery {
+  episode = episode_at(age) else panic("a dull year has no mystery")
+  episode.mystery else panic("childhood has no mysteries")
+}
+
+const dull_choices = PerHabit<Text> {
+  please: "Smile through it",
+  toil: "Get on with it",
+  roam: "Stare out of the window",
+  bristle: "Complain",
+}
+
+const dull_outcomes = PerHabit<List<Text>> {
+  please: [
+    "You say that it’s no trouble at all.",
+    "You’re described as a pleasure to have around.",
+    "You apologize to a door.",
+    "You agree to do it again next year.",
+    "You sign a card for someone you’ve never met.",
+  ],
+  toil: [
+    "You make a list, and then a list of the lists.",
+    "You finish early, and are given more.",
+    "You develop a system.",
+    "You work through lunch, and then through autumn.",
+    "You get to the bottom of the pile. There’s a pile under it.",
+  ],
+  roam: [
+    "A heron goes by. It’s the best part of the year.",
+    "You plan a life in Patagonia, down to the curtains.",
+    "Somebody has been saying your name since March.",
+    "You take the long way round.",
+    "You get to know one cloud quite well.",
+  ],
+  bristle: [
+    "You write a stiff letter, and feel better.",
+    "You ask to speak to whoever is in charge of time.",
+    "You turn out to be right, which helps nobody.",
+    "You sigh so that it carries.",
+    "You mention it again.",
+  ],
+}
+
+const marks = PerHabit<Text> {
+  please: "on which you’ve written “Happy to!” twice.",
+  toil: "which you’ve dated, indexed and filed.",
+  roam: "on which you’ve doodled an island.",
+  bristle: "which you’ve corrected in furious red ink.",
+}

@@ -1,0 +1,45 @@
+import ../bends { Bend }
+import ../people
+
+// The bends that have been written so far.
+fn written() -> List<Bend> { Bend.all.filter(bend => bend.to <= first_age + scenes.size) }
+
+fn eventful_ages(bend: Bend) -> List<Int> {
+  List.filled_by(bend.length(), i => bend.from + i).filter(age => episode_at(age) is not none)
+}
+
+test "each bend has a promise, a feud, and a wedding or a family story" {
+  for bend in written() {
+    topics = eventful_ages(bend).map(age => mystery_at(age).topic)
+    expect topics.size == 3 and topics.has(:promise) and topics.has(:feud)
+    expect topics.has(if bend.holds(people.wedding_age) { :wedding } else { :family })
+  }
+}
+
+test "a photograph and a keepsake together fit just one answer, and either alone fits two" {
+  for bend in written() {
+    for age in eventful_ages(bend) {
+      mystery = mystery_at(age)
+      ways = (episode_at(age) else panic("it's eventful")).ways
+      for truth in Habit.all {
+        by_photo = Habit.all.filter(it => mystery.photo(it).caption == mystery.photo(truth).caption)
+        by_keepsake = Habit.all.filter(it => mystery.keepsake(it) == mystery.keepsake(truth))
+        expect by_photo.size == 2 and by_keepsake.size == 2
+        expect by_photo.filter(it => by_keepsake.has(it)) == [truth]
+        expect not ways.at(truth).answer.is_empty()
+        expect Habit.all.count(it => ways.at(it).answer == ways.at(truth).answer) == 1
+      }
+    }
+  }
+}
+
+test "nobody has an episode before you know them" {
+  for i in 0..scenes.size {
+    if episode_at(first_age + i) is some(episode) { expect episode.subject.since <= first_age + i }
+  }
+}
+
+test "a dull year leaves a relic that's marked by its habit" {
+  year = Year { age: 12, habit: :roam, is_skipped: true }
+  expect keepsake_of(year) == "A maths exercise book, on which you’ve doodled an island."
+}
