@@ -1,11 +1,15 @@
 // The whole story, by age, and the words for a dull year.
 import ../habits { Habit, PerHabit }
 import ../past { Year, first_age }
+import ./baby
 import ./childhood
+import ./commute
+import ./first_job
 import ./scene { Episode, Mystery, Scene }
 import ./school
 
-const scenes: List<Scene> = childhood.years + school.years
+const scenes: List<Scene> =
+  childhood.years + school.years + first_job.years + baby.years + commute.years
 
 pub fn scene_at(age: Int) -> read Scene { scenes[age - first_age] }
 
