@@ -53,7 +53,7 @@ const venture = Episode {
 
 const housewarming = Episode {
   subject: :pike,
-  prompt: "Your parents have left you the house, and you’re giving a party. Pike’s bedroom is four feet from it.",
+  prompt: "Mum has moved to a bungalow and left you the house, so you’re giving a party. Pike’s bedroom is four feet from it.",
   ways: PerHabit {
     please: Way {
       choice: "Let everyone bring a friend",

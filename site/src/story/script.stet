@@ -3,13 +3,22 @@ import ../habits { Habit, PerHabit }
 import ../past { Year, first_age }
 import ./baby
 import ./childhood
+import ./committees
 import ./commute
 import ./first_job
+import ./quiet_house
 import ./scene { Episode, Mystery, Scene }
 import ./school
+import ./waiting
 
-const scenes: List<Scene> =
-  childhood.years + school.years + first_job.years + baby.years + commute.years
+const scenes: List<Scene> = childhood.years
+  + school.years
+  + first_job.years
+  + baby.years
+  + commute.years
+  + committees.years
+  + quiet_house.years
+  + waiting.years
 
 pub fn scene_at(age: Int) -> read Scene { scenes[age - first_age] }
 

@@ -1,15 +1,24 @@
 import ../bends { Bend }
 import ../people
 
-// The bends that have been written so far.
-fn written() -> List<Bend> { Bend.all.filter(bend => bend.to <= first_age + scenes.size) }
-
 fn eventful_ages(bend: Bend) -> List<Int> {
   List.filled_by(bend.length(), i => bend.from + i).filter(age => episode_at(age) is not none)
 }
 
+test "every year up to the sea has a scene" { expect first_age + scenes.size == bends.last_age }
+
+test "the wedding is in the year that decides whom you marry, and its answers name that person" {
+  expect mystery_at(people.wedding_age).topic == :wedding
+  wedding = episode_at(people.wedding_age) else panic("it's eventful")
+  for habit in Habit.all {
+    name = people.Cast { match_made: habit }.name(:spouse)
+    expect wedding.ways.at(habit).answer.starts_with(name)
+    expect wedding.ways.at(habit).outcome.contains(name)
+  }
+}
+
 test "each bend has a promise, a feud, and a wedding or a family story" {
-  for bend in written() {
+  for bend in Bend.all {
     topics = eventful_ages(bend).map(age => mystery_at(age).topic)
     expect topics.size == 3 and topics.has(:promise) and topics.has(:feud)
     expect topics.has(if bend.holds(people.wedding_age) { :wedding } else { :family })
@@ -17,7 +26,7 @@ test "each bend has a promise, a feud, and a wedding or a family story" {
 }
 
 test "a photograph and a keepsake together fit just one answer, and either alone fits two" {
-  for bend in written() {
+  for bend in Bend.all {
     for age in eventful_ages(bend) {
       mystery = mystery_at(age)
       ways = (episode_at(age) else panic("it's eventful")).ways
