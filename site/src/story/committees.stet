@@ -114,7 +114,7 @@ const ashes = Episode {
   mystery: Mystery {
     topic: :promise,
     question: "I think I’m ready now, about Mum. Will you still do what you said?",
-    gossip: "I was so sorry about your mother. What have you promised Wren that you’ll do?",
+    gossip: "Wren still has that urn on her piano. What have you promised her that you’ll do?",
     dutiful_photo: photo(:garden, "This is the spot. You can still hear a pebble land."),
     wayward_photo: photo(:seaside, "This is the spot. Check which way the wind is blowing."),
     easygoing_keepsake: "The music for Mum’s favorite song, with the high note circled in dread.",
