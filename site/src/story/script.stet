@@ -53,6 +53,8 @@ pub fn keepsake_of(year: Year) -> Text {
   }
 }
 
+pub fn caption_of(year: Year) -> Text { mystery_at(year.age).photo(year.habit).caption }
+
 pub fn mystery_at(age: Int) -> read Mystery {
   episode = episode_at(age) else panic("a dull year has no mystery")
   episode.mystery else panic("childhood has no mysteries")

@@ -1,0 +1,156 @@
+// The kitchen that you arrive in after a skip: its hints, and the visitors who come to the door.
+// What really happened is private to this file, and the page only gets what you've found out.
+import ./bluff { Reply, Verdict, Visit }
+import ./dice { Seed }
+import ./habits { Habit }
+import ./past { Year }
+import ./people { Person }
+import ./story/scene { Backdrop }
+import ./story/script
+
+// You can turn over every photograph, but there's only time to search this many places.
+pub const search_limit = 3
+
+// `slot` counts the photographs and the hiding places separately.
+pub table Spot | label: Str              | is_photo: Bool | slot: Size {
+  left_photo   | "The left photograph"   | true           | 0
+  middle_photo | "The middle photograph" | true           | 1
+  right_photo  | "The right photograph"  | true           | 2
+  fridge       | "The top of the fridge" | false          | 0
+  tin          | "The biscuit tin"       | false          | 1
+  drawer       | "The drawer"            | false          | 2
+  cupboard     | "Under the sink"        | false          | 3
+  coat         | "Your coat pocket"      | false          | 4
+}
+
+const hiding_places = Spot.all.count(spot => not spot.is_photo)
+
+// `age` is the year that the hint comes from.
+pub data Hint { spot: Spot, age: Int, text: Text }
+
+// The front of a photograph. It shows everyone who was there.
+pub data Snapshot { age: Int, backdrop: Backdrop, witnesses: List<Person> }
+
+pub data Question { asker: Person, age: Int, answers: List<Habit> }
+
+// `truth` is there only if the asker knew it.
+pub data Exchange { asker: Person, age: Int, reply: Reply, verdict: Verdict, truth: Habit? }
+
+pub type Kitchen {
+  seed: Seed,
+  years: List<Year>,
+  visits: List<Visit>,
+  hidden: List<Year>,
+  pub readonly seen: List<Spot> = [],
+  pub readonly exchanges: List<Exchange> = [],
+  is_anyone_waiting: Bool = false,
+}
+  // Every photograph, question and keepsake comes from one of the skipped years.
+  claim every visit in @visits { @years.has(visit.year) }
+  claim every year in @hidden { @years.has(year) }
+  claim @seen.count(spot => not spot.is_photo) <= search_limit
+  // Each visitor gets one reply, and has caught it only if they knew better.
+  claim @exchanges.size + (if @is_anyone_waiting { 1 } else { 0 }) <= @visits.size
+  claim every i, exchange in @exchanges {
+    exchange.asker == @visits[i].asker
+      and (exchange.verdict == :caught) == bluff.knows_better(@visits[i], exchange.reply)
+  }
+
+pub fn Kitchen.new(years: [Year], seed: Seed) -> Kitchen {
+  claim result.follows(years)
+
+  var visits = List<Visit>()
+  for year in years {
+    if script.episode_at(year.age) is some(episode) {
+      visits.push(bluff.visit_about(year, episode.subject, seed))
+    }
+  }
+
+  Kitchen { seed, years, visits, hidden: hide_keepsakes(years, seed) }
+}
+
+pub spec fn Kitchen.follows(self, years: [Year]) -> Bool { @years == years }
+
+// Every eventful year leaves a keepsake, and dull years fill the places that are left over.
+fn hide_keepsakes(years: [Year], seed: Seed) -> List<Year> {
+  var kept = years.sorted_by(year => {
+    (script.episode_at(year.age) is none, dice.roll(seed, :keepsake, year.age))
+  })
+
+  kept.truncate(hiding_places)
+  kept.sorted_by(year => dice.roll(seed, :hiding_place, year.age))
+}
+
+pub fn Kitchen.snapshots(self) -> List<Snapshot> {
+  @visits.map(visit => Snapshot {
+    age: visit.year.age,
+    backdrop: script.mystery_at(visit.year.age).photo(visit.year.habit).backdrop,
+    witnesses: visit.witnesses,
+  })
+}
+
+pub fn Kitchen.searches_left(self) -> Int { search_limit - @seen.count(spot => not spot.is_photo) }
+
+pub fn Kitchen.can_look(self, spot: Spot) -> Bool {
+  not @seen.has(spot) and (spot.is_photo or @searches_left() > 0)
+}
+
+pub fn Kitchen.look(edit self, spot: Spot) -> Bool {
+  if not @can_look(spot) { return false }
+  @seen.push(spot)
+  true
+}
+
+// What you've found so far, in the order that you found it.
+pub fn Kitchen.hints(self) -> List<Hint> {
+  claim every hint in result {
+    any year in @years { hint == hint_from(year, hint.spot) }
+  }
+
+  var hints = List<Hint>()
+  for spot in @seen {
+    if @source(spot) is some(year) { hints.push(hint_from(year, spot)) }
+  }
+
+  hints
+}
+
+fn Kitchen.source(self, spot: Spot) -> Year? {
+  if spot.is_photo { @visits.get(spot.slot)?.year } else { @hidden.get(spot.slot) }
+}
+
+fn hint_from(year: Year, spot: Spot) -> Hint {
+  text = if spot.is_photo { script.caption_of(year) } else { script.keepsake_of(year) }
+  Hint { spot, age: year.age, text }
+}
+
+// How many visitors haven't had a reply yet.
+pub fn Kitchen.visitors_left(self) -> Int { @visits.size - @exchanges.size }
+
+pub fn Kitchen.open_door(edit self) -> Bool {
+  if @is_anyone_waiting or @visitors_left() == 0 { return false }
+  @is_anyone_waiting = true
+  true
+}
+
+pub fn Kitchen.question(self) -> Question? {
+  if not @is_anyone_waiting { return none }
+  visit = @visits[@exchanges.size]
+  order = Habit.all.sorted_by(habit => {
+    dice.roll(@seed, :answer_order, visit.year.age * Habit.all.size + Int(habit))
+  })
+
+  Question { asker: visit.asker, age: visit.year.age, answers: order }
+}
+
+// Returns none if nobody is waiting for a reply.
+pub fn Kitchen.reply(edit self, reply: Reply) -> Exchange? {
+  if not @is_anyone_waiting { return none }
+  visit = @visits[@exchanges.size]
+  verdict = bluff.judge(visit, reply)
+  truth = if verdict.reveals_truth { some(visit.year.habit) } else { none }
+  exchange = Exchange { asker: visit.asker, age: visit.year.age, reply, verdict, truth }
+  @exchanges.push(exchange)
+  @is_anyone_waiting = false
+  exchange
+}
