@@ -57,8 +57,6 @@ pub type Kitchen {
   }
 
 pub fn Kitchen.new(years: [Year], seed: Seed) -> Kitchen {
-  claim result.follows(years)
-
   var visits = List<Visit>()
   for year in years {
     if script.episode_at(year.age) is some(episode) {
@@ -69,7 +67,10 @@ pub fn Kitchen.new(years: [Year], seed: Seed) -> Kitchen {
   Kitchen { seed, years, visits, hidden: hide_keepsakes(years, seed) }
 }
 
-pub spec fn Kitchen.follows(self, years: [Year]) -> Bool { @years == years }
+// The kitchen's years are the latest ones of `past`, and were all skipped.
+pub spec fn Kitchen.follows(self, past: [Year]) -> Bool {
+  past.ends_with(@years) and @years.all(year => year.is_skipped)
+}
 
 // Every eventful year leaves a keepsake, and dull years fill the places that are left over.
 fn hide_keepsakes(years: [Year], seed: Seed) -> List<Year> {

@@ -2,12 +2,12 @@
 import ./habits { Habit, PerHabit }
 
 // `since` is your age when they start to turn up in photographs and ask you things.
-pub table Person | role: Str            | since: Int {
-  wren           | "your sister"        | 0
-  otto           | "your oldest friend" | 0
-  pike           | "next door"          | 0
-  spouse         | "married to you"     | 27
-  nell           | "your daughter"      | 35
+pub table Person | role: Str            | since: Int | first_fondness: Int {
+  wren           | "your sister"        | 0          | 1
+  otto           | "your oldest friend" | 0          | 1
+  pike           | "next door"          | 0          | 0
+  spouse         | "married to you"     | 27         | 2
+  nell           | "your daughter"      | 35         | 2
 }
 
 pub fn known_at(age: Int) -> List<Person> { Person.all.filter(person => person.since <= age) }

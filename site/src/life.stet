@@ -1,0 +1,195 @@
+// A whole life, and the moves that take it down the river. Its past is private to this file, so
+// the page can only read the years that `diary` gives out.
+import ./bends { Bend, last_age }
+import ./bluff { Reply }
+import ./dice { Seed }
+import ./habits { Habit, Practice }
+import ./kitchen { Exchange, Kitchen, Spot }
+import ./past { Ledger, Past, Year }
+import ./people { Cast, Person }
+import ./story/script
+
+// Each dull year that you live uses up one spark, and a skip brings them all back.
+pub const full_spark = 12
+
+// Whoever is fond enough of you at the end comes down to the shore.
+pub const most_fondness = 5
+pub const shore_fondness = 4
+
+pub type Stage = living | at_neck(Bend) | in_kitchen(Kitchen) | near_sea | at_sea
+
+pub type Move =
+  | choose(Habit)
+  | go_round
+  | pinch
+  | look(Spot)
+  | open_door
+  | reply(Reply)
+  | leave_kitchen
+  | visit_lake(Bend)
+  | sail
+
+pub type Life {
+  seed: Seed,
+  past: Past = Past(),
+  pub readonly stage: Stage = :living,
+  pub readonly spark: Int = full_spark,
+  fondness_by_person: Map<Person, Int> = Map(),
+  pub readonly lakes: List<Bend> = [],
+  pub readonly visited_lake: Bend? = none,
+  pub readonly exchanges: List<Exchange> = [],
+}
+  // A kitchen's hints come from this life's own past, and from the stretch that was just skipped.
+  claim if @stage is :in_kitchen(kitchen) { kitchen.follows(@past.years) }
+  // You can only visit a lake that you cut off, and only near the sea.
+  claim if @visited_lake is some(bend) { @lakes.has(bend) and @stage is :near_sea | :at_sea }
+  claim if @stage is :near_sea | :at_sea { @past.age() >= last_age }
+  // You reach a bend with a habit for the autopilot to use.
+  claim if @stage is :at_neck(bend) { @past.age() == bend.from }
+  claim if @past.years.is_empty() { @stage is :living } else { not @past.years[0].is_skipped }
+
+pub fn Life.new(seed: Seed) -> Life { Life { seed } }
+
+// A move that isn't allowed is passed over.
+pub fn replay(seed: Seed, moves: [Move]) -> Life {
+  var life = Life(seed)
+  for move in moves { _ = life.make(move) }
+  life
+}
+
+// Returns false if the move isn't allowed now.
+pub fn Life.make(edit self, move: Move) -> Bool {
+  // Once you've visited a lake, no move takes you to another.
+  claim if old @visited_lake is not none { @visited_lake == old @visited_lake }
+
+  // No move rewrites the past.
+  claim @past.years.starts_with(old @past.years)
+
+  // Any bend can be pinched off, and then every one of its years is played out.
+  claim if move is :pinch and old @stage is :at_neck(bend) {
+    result
+      and @past.age() == bend.to
+      and @past.ledger().skipped == old @past.ledger().skipped + bend.length()
+  }
+
+  match move {
+    :choose(habit) => @choose(habit)
+    :go_round => @go_round()
+    :pinch => @pinch()
+    :look(spot) => if edit @stage is :in_kitchen(kitchen) { kitchen.look(spot) } else { false }
+    :open_door => if edit @stage is :in_kitchen(kitchen) { kitchen.open_door() } else { false }
+    :reply(reply) => @reply(reply)
+    :leave_kitchen => @leave_kitchen()
+    :visit_lake(bend) => @visit_lake(bend)
+    :sail => @sail()
+  }
+}
+
+// With no spark left, you can only do what the autopilot would.
+pub fn Life.can_choose(self, habit: Habit) -> Bool {
+  @stage is :living and (@spark > 0 or habits.is_well_worn(@practice(), habit))
+}
+
+fn Life.choose(edit self, habit: Habit) -> Bool {
+  if not @can_choose(habit) { return false }
+  if script.episode_at(@age()) is some(episode) {
+    if @spark > 0 { @change_fondness(episode.subject, 1) }
+  } else {
+    @spark = max(@spark - 1, 0)
+  }
+
+  @past.live(habit)
+  @stage = stage_at(@past.age())
+  true
+}
+
+fn stage_at(age: Int) -> Stage {
+  if age >= last_age { return :near_sea }
+  if bends.starting_at(age) is some(bend) { :at_neck(bend) } else { :living }
+}
+
+fn Life.go_round(edit self) -> Bool {
+  if @stage is not :at_neck(_) { return false }
+  @stage = :living
+  true
+}
+
+fn Life.pinch(edit self) -> Bool {
+  :at_neck(bend) = @stage else return false
+  skipped = @past.skip(bend.length(), @seed)
+  @lakes.push(bend)
+  @spark = full_spark
+  @stage = :in_kitchen(Kitchen(skipped, @seed))
+  true
+}
+
+fn Life.reply(edit self, reply: Reply) -> Bool {
+  answered = if edit @stage is :in_kitchen(kitchen) { kitchen.reply(reply) } else { none }
+  exchange = answered else return false
+  @change_fondness(exchange.asker, exchange.verdict.fondness)
+  @exchanges.push(exchange)
+  true
+}
+
+fn Life.leave_kitchen(edit self) -> Bool {
+  :in_kitchen(kitchen) = @stage else return false
+  if kitchen.visitors_left() > 0 { return false }
+  @stage = stage_at(@age())
+  true
+}
+
+fn Life.visit_lake(edit self, bend: Bend) -> Bool {
+  if @stage is not :near_sea or @visited_lake is not none or not @lakes.has(bend) { return false }
+  @visited_lake = bend
+  true
+}
+
+fn Life.sail(edit self) -> Bool {
+  if @stage is not :near_sea { return false }
+  @stage = :at_sea
+  true
+}
+
+fn Life.change_fondness(edit self, person: Person, change: Int) {
+  @fondness_by_person[person] = (@fondness(person) + change).clamp(0, most_fondness)
+}
+
+pub fn Life.fondness(self, person: Person) -> Int {
+  @fondness_by_person.get(person) else person.first_fondness
+}
+
+pub fn Life.on_the_shore(self) -> List<Person> {
+  Person.all.filter(person => @fondness(person) >= shore_fondness)
+}
+
+pub fn Life.age(self) -> Int { @past.age() }
+
+pub fn Life.ledger(self) -> Ledger {
+  claim result.lived + result.skipped == result.age and result.age == @age()
+
+  @past.ledger()
+}
+
+pub fn Life.practice(self) -> Practice { @past.practice() }
+
+// The years that you can read: those that you lived, and those in the lake that you visited.
+pub fn Life.diary(self) -> List<Year> {
+  claim every year in result {
+    not year.is_skipped or (@visited_lake is some(bend) and bend.from <= year.age < bend.to)
+  }
+
+  @past.years.filter(year => not year.is_skipped or @is_in_visited_lake(year))
+}
+
+fn Life.is_in_visited_lake(self, year: Year) -> Bool {
+  @visited_lake is some(bend) and bend.holds(year.age)
+}
+
+// If you skipped your wedding, you meet your other half once you've left that kitchen.
+pub fn Life.cast(self) -> Cast {
+  if @stage is :in_kitchen(_) and @lakes.last() == bends.holding(people.wedding_age) {
+    return Cast {}
+  }
+
+  Cast { match_made: @past.years.first_where(year => year.age == people.wedding_age)?.habit }
+}
