@@ -2,11 +2,11 @@
 
 // Each habit is a different pair of the two traits. A photograph gives away one trait and a
 // keepsake the other, so it takes both hints to name the habit.
-pub table Habit | label: Str      | is_dutiful: Bool | is_easygoing: Bool {
-  please        | "Saying yes"    | true             | true
-  toil          | "Keeping busy"  | true             | false
-  roam          | "Slipping away" | false            | true
-  bristle       | "Digging in"    | false            | false
+pub table Habit | label: Str      | color: Literal | is_dutiful: Bool | is_easygoing: Bool {
+  please        | "Saying yes"    | "#d9961a"      | true             | true
+  toil          | "Keeping busy"  | "#4a4fa3"      | true             | false
+  roam          | "Slipping away" | "#3f8a45"      | false            | true
+  bristle       | "Digging in"    | "#c4432f"      | false            | false
 }
 
 claim every a: Habit {

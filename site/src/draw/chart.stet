@@ -1,0 +1,48 @@
+// What the map shows of a life, and how the picture catches up with it.
+import ../bends { Bend, last_age }
+import ../life { Life }
+import ../past { Year }
+
+pub data Chart { boat_age: F64, lakes: List<Bend>, diary: List<Year>, visited_lake: Bend? }
+
+pub fn of(life: Life) -> Chart {
+  boat_age = match life.stage {
+    :living => F64(life.age()) + 0.5
+    :at_neck(_) | :in_kitchen(_) => F64(life.age())
+    :near_sea => F64(last_age) + 0.25
+    :at_sea => F64(last_age) + 0.95
+  }
+
+  Chart { boat_age, lakes: life.lakes, diary: life.diary(), visited_lake: life.visited_lake }
+}
+
+// A bend's pinch goes from 0 to 1. The sides of its neck meet at this point, and after that the
+// lake settles.
+pub const breakthrough = 0.35
+
+// Where the moving parts are now. There's a pinch for each bend.
+pub data Motion { boat_age: F64, pinches: List<F64>, seconds: F64 = 0.0 }
+
+pub fn Chart.at_rest(self) -> Motion {
+  Motion { boat_age: @boat_age, pinches: Bend.all.map(bend => @pinch_wanted(bend)) }
+}
+
+fn Chart.pinch_wanted(self, bend: Bend) -> F64 {
+  if @lakes.has(bend) { 1.0 } else { 0.0 }
+}
+
+const pinch_per_second = 0.5
+
+pub fn Motion.follow(edit self, chart: Chart, seconds: F64) {
+  @seconds += seconds
+  step = pinch_per_second * seconds
+  for bend in Bend.all {
+    @pinches[Int(bend)] += (chart.pinch_wanted(bend) - @pinch(bend)).clamp(-step, step)
+  }
+
+  // The boat waits for the water to break through.
+  if chart.lakes.any(bend => @pinch(bend) < breakthrough) { return }
+  @boat_age += (chart.boat_age - @boat_age) * (1.0 - (-3.0 * seconds).exp())
+}
+
+pub fn Motion.pinch(self, bend: Bend) -> F64 { @pinches[Int(bend)] }
