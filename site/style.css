@@ -60,3 +60,227 @@ h1 {
   width: 100%;
   height: 100%;
 }
+
+/* The color drains out of a life that has no spark. */
+.stage .picture { transition: filter 1.5s }
+.stage.weary .picture { filter: saturate(0.25) }
+
+/* The panel */
+
+.panel {
+  grid-column: 2;
+  grid-row: 2 / span 2;
+  display: flex;
+  flex-direction: column;
+  gap: 0.85rem;
+  padding: 1.25rem 1.4rem;
+  border-radius: 10px;
+  background: var(--sheet);
+  box-shadow: var(--lift);
+}
+
+.panel h2 {
+  font-size: 1.75rem;
+  font-weight: 500;
+  line-height: 1.15;
+  letter-spacing: 0;
+}
+
+.panel .eyebrow,
+.standing h3 {
+  color: var(--faded-ink);
+  font: 600 0.72rem/1.6 var(--font-sans);
+  letter-spacing: 0.07em;
+  text-transform: uppercase;
+}
+
+.prompt,
+.how,
+.last-year { font-family: var(--font-heading) }
+
+.prompt {
+  font-size: 1.2rem;
+  line-height: 1.35;
+}
+
+.how {
+  display: grid;
+  gap: 0.7rem;
+  padding-left: 1.3rem;
+  font-size: 1.1rem;
+  line-height: 1.35;
+}
+
+.note {
+  color: var(--faded-ink);
+  font-size: 0.85rem;
+}
+
+.worn-out { color: #96391f }
+
+.onward {
+  min-height: 2.9rem;
+  font-size: 1rem;
+}
+
+/* These two have room for their longest text, so that the choices stay put from year to year. */
+.last-year { min-height: 5.6rem }
+.last-year ~ .prompt[aria-live] { min-height: 6.5rem }
+
+.last-year p {
+  padding-left: 0.8rem;
+  border-left: 3px solid var(--rule);
+  font-size: 1.03rem;
+  font-style: italic;
+  line-height: 1.35;
+  animation: appear 0.5s;
+}
+
+@keyframes appear { from { opacity: 0 } }
+
+.choices {
+  display: grid;
+  gap: 0.45rem;
+}
+
+.choice {
+  display: flex;
+  align-items: center;
+  justify-content: space-between;
+  gap: 0.15rem 0.75rem;
+  min-height: 3.1rem;
+  padding: 0.35rem 0.8rem;
+  border: 1px solid var(--rule);
+  border-radius: 8px;
+  background: #fffdf6;
+  font-size: 0.95rem;
+  line-height: 1.3;
+  text-align: start;
+  cursor: pointer;
+  transition: border-color 0.15s, background-color 0.15s;
+}
+
+.choice:hover:enabled {
+  border-color: var(--primary);
+  background: #eef5f2;
+}
+
+.choice:disabled {
+  opacity: 0.4;
+  cursor: not-allowed;
+}
+
+.choice.large {
+  flex-direction: column;
+  align-items: start;
+  padding: 0.8rem;
+}
+
+.choice small,
+.choice .habit-tag {
+  color: var(--faded-ink);
+  font-size: 0.8rem;
+}
+
+.habit-tag { white-space: nowrap }
+
+.habit-tag i {
+  display: inline-block;
+  width: 0.6rem;
+  height: 0.6rem;
+  margin-right: 0.35rem;
+  border-radius: 50%;
+}
+
+/* How the life stands */
+
+.standing {
+  display: grid;
+  grid-template-columns: repeat(auto-fit, minmax(12.5rem, 1fr));
+  gap: 1rem 1.6rem;
+  align-content: start;
+  font-size: 0.88rem;
+}
+
+.standing section {
+  display: grid;
+  gap: 0.3rem;
+  align-content: start;
+}
+
+.standing small {
+  color: var(--faded-ink);
+  font-size: 0.72rem;
+  font-weight: 400;
+  letter-spacing: 0;
+  text-transform: none;
+}
+
+.standing ul {
+  margin: 0;
+  padding: 0;
+  list-style: none;
+}
+
+.standing li {
+  display: flex;
+  align-items: center;
+  justify-content: space-between;
+  gap: 0.5rem;
+  margin: 0;
+  line-height: 1.55;
+}
+
+.bar {
+  display: flex;
+  flex: 1;
+  height: 0.5rem;
+  overflow: hidden;
+  border-radius: 1rem;
+  background: var(--rule);
+}
+
+.bar i { transition: width 0.5s }
+.bar .lived { background: #3f8aa3 }
+.bar .skipped { background: repeating-linear-gradient(120deg, #68877a 0 3px, #b9d0bf 3px 6px) }
+
+.habits .habit-tag { width: 7.2rem }
+.habits .times { width: 1.2rem; text-align: end }
+.habits .well-worn { font-weight: 700 }
+
+.sparks {
+  display: flex;
+  justify-content: space-between;
+  color: #c4820c;
+  font-size: 1.1rem;
+  line-height: 1;
+}
+
+.sparks .spent { color: var(--rule) }
+
+.hearts {
+  color: #c4432f;
+  white-space: nowrap;
+  animation: beat 0.6s;
+}
+
+.hearts .spent { color: #ab9c7d }
+
+@keyframes beat { 30% { scale: 1.3 } }
+
+@media (max-width: 58rem) {
+  .game {
+    grid-template-columns: minmax(0, 1fr);
+    grid-template-rows: none;
+    gap: 0.7rem;
+    padding: 0.6rem;
+  }
+
+  h1 { font-size: 1.3rem }
+  .panel { grid-area: auto; padding: 1rem }
+  .standing { padding: 0.4rem }
+}
+
+@media (prefers-reduced-motion: reduce) {
+  .game * { animation: none; transition: none }
+}

@@ -1,10 +1,50 @@
+// The page: a picture, a panel with whatever there is to decide, and how the life stands.
+import widgets/dialog
 import ./draw/chart
-import ./life { Life }
+import ./game
 import ./views/map { RiverMap }
+import ./views/neck { NeckPanel }
+import ./views/standing { Standing }
+import ./views/welcome { WelcomePanel }
+import ./views/year { YearPanel }
 
 view Page() {
   <main class="light game">
-    <header><h1>"Skip the Dull Parts"</h1></header>
-    <div class="stage"><RiverMap chart={chart.of(Life(0))}/></div>
+    <header>
+      <h1>"Skip the Dull Parts"</h1>
+      if game.seed is not none {
+        <button class="ghost small" on.click={await start_over()}>"Start over"</button>
+      }
+    </header>
+    <div class="stage" class.weary={game.life.spark == 0}>
+      <RiverMap key={game.seed else 0} chart={chart.of(game.life)}/>
+    </div>
+    <section class="panel" aria-label="What now"><Panel/></section>
+    <Standing/>
+    <dialog.ConfirmDialog/>
   </main>
+}
+
+view Panel() {
+  if game.seed is none {
+    <WelcomePanel/>
+    return
+  }
+
+  match game.life.stage {
+    :living => <YearPanel/>
+    :at_neck(bend) => <NeckPanel bend={bend}/>
+    else => <p>"The sea is in sight."</p>
+  }
+}
+
+fn start_over() {
+  is_sure = await dialog.confirm(
+    "Give up this life?",
+    detail: "You can’t come back to it.",
+    accept: "Give it up",
+    is_destructive: true,
+  )
+
+  if is_sure { game.forget() }
 }

@@ -1,8 +1,82 @@
-import test_tabs { open_tab, role }
+import test_tabs { css, open_tab, role }
+import ./lives { moves_until }
+import ./tabs { choose, open_after, text_of }
 
 with test_tabs
 
-test "the page opens on the map" {
+test "childhood gives you your first habits and friends, and brings you to a bend" {
   tab = open_tab("/")
   expect tab.is_visible(role(:img, "A map of your life as a river"))
+  tab.click("Set off")
+  expect text_of(tab, "h2") == "Age 9"
+  choose(tab, "roam")
+  expect text_of(tab, ".last-year").starts_with("From the top of the beech")
+  choose(tab, "toil")
+  choose(tab, "roam")
+  expect text_of(tab, "h2") == "Double Maths"
+  expect text_of(tab, ".prompt") == "8 years: 5 dull ones, and 3 that people will remember."
+  expect text_of(tab, "#ledger") == "12 lived + 0 skipped = age 12"
+  expect text_of(tab, ".habits .times") == "0 | 1 | 2 | 0"
+  expect text_of(tab, ".well-worn .habit-tag") == "Keeping busy | Slipping away"
+  expect text_of(tab, ".hearts") == "♥♥♡♡♡ | ♥♥♡♡♡ | ♥♡♡♡♡"
+}
+
+test "a dull year costs a spark, and an eventful one doesn't" {
+  tab = open_after(moves_until(13, :toil, []))
+  expect text_of(tab, "#spark") == "Spark: 11 of 12"
+  choose(tab, "please")
+  expect text_of(tab, "#spark") == "Spark: 10 of 12"
+  choose(tab, "please")
+  expect text_of(tab, "#spark") == "Spark: 10 of 12" and tab.count(css(".sparks .spent")) == 2
+}
+
+test "with no spark, the page says why only your usual choice is left" {
+  tab = open_after(moves_until(30, :toil, []))
+  expect tab.count(css(".choice:disabled")) == 0 and tab.count(css(".worn-out")) == 0
+  choose(tab, "toil")
+  expect text_of(tab, ".choice:enabled .habit-tag") == "Keeping busy"
+  expect tab.count(css(".worn-out")) == 1
+}
+
+test "the story uses the name of the person you married" {
+  tab = open_after(moves_until(28, :roam, []))
+  expect text_of(tab, ".prompt").ends_with("Sunil is looking at you.")
+}
+
+test "a life survives a reload, and is only given up if you say so" {
+  tab = open_tab("/")
+  tab.click("Set off")
+  choose(tab, "please")
+  tab.reload()
+  tab.click("Start over")
+  tab.click("Cancel")
+  expect text_of(tab, "h2") == "Age 10"
+  tab.click("Start over")
+  tab.click("Give it up")
+  expect tab.is_visible("Set off") and text_of(tab, "#ledger") == "9 lived + 0 skipped = age 9"
+}
+
+test "two tabs share one life" {
+  first = open_tab("/")
+  first.click("Set off")
+  second = open_tab("/")
+  choose(second, "roam")
+  choose(first, "toil")
+  expect text_of(second, ".habits .times") == "0 | 1 | 1 | 0"
+}
+
+test "a save that can't be read leads to the first screen" {
+  tab = open_tab("/")
+  tab.store(:local, "life", "not a life")
+  tab.reload()
+  tab.click("Set off")
+  expect text_of(tab, "h2") == "Age 9"
+}
+
+test "the game goes on when the browser has no room to save it" {
+  tab = open_tab("/")
+  tab.set_storage_full(true)
+  tab.click("Set off")
+  choose(tab, "roam")
+  expect text_of(tab, "h2") == "Age 10"
 }

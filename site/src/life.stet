@@ -1,5 +1,6 @@
 // A whole life, and the moves that take it down the river. Its past is private to this file, so
 // the page can only read the years that `diary` gives out.
+import json { Json }
 import ./bends { Bend, last_age }
 import ./bluff { Reply }
 import ./dice { Seed }
@@ -28,6 +29,8 @@ pub type Move =
   | leave_kitchen
   | visit_lake(Bend)
   | sail
+
+pub Move is Json
 
 pub type Life {
   seed: Seed,

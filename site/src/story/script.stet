@@ -1,4 +1,5 @@
 // The whole story, by age, and the words for a dull year.
+import ../bends { Bend }
 import ../habits { Habit, PerHabit }
 import ../past { Year, first_age }
 import ./baby
@@ -25,6 +26,10 @@ pub fn scene_at(age: Int) -> read Scene { scenes[age - first_age] }
 pub fn episode_at(age: Int) -> read Episode? {
   :eventful(episode) = scene_at(age) else return none
   episode
+}
+
+pub fn dull_years_in(bend: Bend) -> Int {
+  scenes[bend.from - first_age..bend.to - first_age].count(scene => scene is :dull(_))
 }
 
 pub fn prompt_at(age: Int) -> Str {

@@ -1,4 +1,3 @@
-import ../bends { Bend }
 import ../people
 
 fn eventful_ages(bend: Bend) -> List<Int> {

@@ -1,0 +1,57 @@
+// Living one year.
+import ../bends
+import ../game
+import ../habits { Habit }
+import ../story/script
+import ./habit_tag { HabitTag }
+
+pub view YearPanel() {
+  live age = game.life.age()
+  live place = bends.holding(@age)?.title else "Childhood"
+
+  <LastYear/>
+  <hgroup>
+    <p class="eyebrow">
+      "{@place} · "
+      if script.episode_at(@age) is none { "a dull year" } else { "something happens" }
+    </p>
+    <h2>"Age {@age}"</h2>
+  </hgroup>
+  <p class="prompt" aria-live="polite">{game.cast.fill_in(script.prompt_at(@age))}</p>
+  <div class="choices">
+    for habit in Habit.all {
+      <button
+        class="plain choice"
+        data-habit={habit.name}
+        autofocus={habit == :please}
+        disabled={not game.life.can_choose(habit)}
+        on.click={game.play(:choose(habit))}
+      >
+        <span>{script.choice_at(@age, habit)}</span>
+        <HabitTag habit={habit}/>
+      </button>
+    }
+  </div>
+  if game.life.spark == 0 {
+    <p class="note worn-out">
+      "You have no spark left. You can only do what you usually do, and nobody grows fonder of you for it. A skip would wake you up."
+    </p>
+  }
+}
+
+// What came of the year before this one, if you were there for it.
+pub view LastYear() {
+  <div class="last-year" aria-live="polite">
+    if game.life.diary().last() is some(year) and year.age + 1 == game.life.age() {
+      <p key={year.age} style.border-color={year.habit.color}>
+        {game.cast.fill_in(script.outcome_of(year))}
+      </p>
+    } else if game.life.lakes.is_empty() {
+      <p>
+        "The first nine years go by in a blur of jam. Whatever you do from here on becomes a habit."
+      </p>
+    } else {
+      <p>"You wash up the cups, and pick up the life where the other you left it."</p>
+    }
+  </div>
+}
