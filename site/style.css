@@ -192,6 +192,71 @@ h1 {
   border-radius: 50%;
 }
 
+/* The kitchen */
+
+.picture.kitchen { animation: come-to 1.4s }
+
+@keyframes come-to { from { filter: blur(14px) brightness(1.4) } }
+
+.spot {
+  position: absolute;
+  min-height: 0;
+  padding: 0;
+  border-radius: 8px;
+  background: none;
+  opacity: 1;
+}
+
+.spot:enabled { cursor: pointer }
+
+.spot:enabled:is(:hover, :focus-visible) {
+  background: rgb(255 255 255 / 0.2);
+  box-shadow: 0 0 0 3px white, 0 0 14px rgb(0 0 0 / 0.4);
+}
+
+.spot:is(:enabled, .seen)::after {
+  content: "?";
+  position: absolute;
+  top: -0.3em;
+  right: -0.3em;
+  width: 1.6em;
+  border-radius: 50%;
+  background: #2c6479;
+  color: white;
+  box-shadow: 0 0 0 2px white;
+  font: 700 clamp(0.55rem, 1.1vw, 0.85rem) / 1.6 var(--font-sans);
+  text-align: center;
+}
+
+.spot.seen::after {
+  content: "✓";
+  background: #8f8570;
+}
+
+#searches { margin: 0.6rem 0 0.4rem }
+
+.hints {
+  display: grid;
+  grid-template-columns: repeat(auto-fill, minmax(14.5rem, 1fr));
+  gap: 0.5rem;
+  margin: 0;
+  padding: 0;
+  list-style: none;
+}
+
+.hints li {
+  margin: 0;
+  padding: 0.4rem 0.7rem 0.5rem;
+  border-radius: 4px;
+  background: #f8ecbf;
+  box-shadow: 0 1px 2px rgb(60 45 20 / 0.25);
+  animation: appear 0.4s;
+}
+
+.hints .photo { background: #fffdf6 }
+.hints small { color: var(--faded-ink); font-size: 0.74rem }
+.hints p { font: 0.98rem / 1.25 var(--font-heading) }
+
 /* How the life stands */
 
 .standing {

@@ -2,6 +2,7 @@
 import widgets/dialog
 import ./draw/chart
 import ./game
+import ./views/kitchen_picture { KitchenPicture }
 import ./views/map { RiverMap }
 import ./views/neck { NeckPanel }
 import ./views/standing { Standing }
@@ -17,7 +18,11 @@ view Page() {
       }
     </header>
     <div class="stage" class.weary={game.life.spark == 0}>
-      <RiverMap key={game.seed else 0} chart={chart.of(game.life)}/>
+      if game.life.stage is :in_kitchen(kitchen) and game.life.lakes.last() is some(bend) {
+        <KitchenPicture kitchen={kitchen} bend={bend}/>
+      } else {
+        <RiverMap key={game.seed else 0} chart={chart.of(game.life)}/>
+      }
     </div>
     <section class="panel" aria-label="What now"><Panel/></section>
     <Standing/>

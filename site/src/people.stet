@@ -15,6 +15,8 @@ pub fn known_at(age: Int) -> List<Person> { Person.all.filter(person => person.s
 // Whom you marry depends on the habit with which you meet this year.
 pub const wedding_age = 25
 
+pub const nell_born = 28
+
 const suitors = PerHabit<Text> { please: "Ines", toil: "Callum", roam: "Sunil", bristle: "Marit" }
 
 // What people are called in one life. `match_made` is the habit of the wedding year, once you know

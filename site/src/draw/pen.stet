@@ -51,6 +51,23 @@ pub fn shape(pen: Pen, points: [Point], color: Str) {
   pen.fill()
 }
 
+pub data Area { x: F64, y: F64, width: F64, height: F64 }
+
+pub fn Area.new(x: F64, y: F64, width: F64, height: F64) -> Area { Area { x, y, width, height } }
+
+pub fn Area.middle(self) -> Point { Point { x: @x + @width / 2.0, y: @y + @height / 2.0 } }
+
+pub fn Area.grown(self, margin: F64) -> Area {
+  Area(@x - margin, @y - margin, @width + 2.0 * margin, @height + 2.0 * margin)
+}
+
+pub fn block(pen: Pen, area: Area, color: Str, rounding: F64 = 0.0) {
+  pen.begin_path()
+  pen.round_rect(area.x, area.y, area.width, area.height, rounding)
+  pen.fill_style = color
+  pen.fill()
+}
+
 pub fn oval(pen: Pen, center: Point, radius_x: F64, radius_y: F64, color: Str) {
   pen.begin_path()
   pen.ellipse(center.x, center.y, radius_x, radius_y, 0, 0, tau)

@@ -4,6 +4,7 @@ import ../draw/chart { Chart }
 import ../draw/land
 import ../draw/pen
 import ../draw/river
+import ./frames
 
 // Below this width in pixels, the names of the bends would be too small to read.
 const small_width = 560
@@ -12,21 +13,16 @@ pub view RiverMap(chart: Chart) {
   live shown = chart
 
   fn animate(canvas: HTMLCanvasElement) {
-    context = canvas.get_context("2d") else return
     var motion = @shown.at_rest()
-    var last_frame = await Window.next_frame()
-    loop {
-      _ = pen.fit(canvas, context)
-      river.paint(context, @shown, motion, canvas.client_width < small_width)
-      now = await Window.next_frame()
-      if Window.matches_media("(prefers-reduced-motion: reduce)") {
-        motion = @shown.at_rest()
+    await frames.paint_each(canvas, (context, passed) => {
+      if passed is some(seconds) {
+        motion.follow(@shown, seconds)
       } else {
-        motion.follow(@shown, (now - last_frame) / 1000.0)
+        motion = @shown.at_rest()
       }
 
-      last_frame = now
-    }
+      river.paint(context, @shown, motion, canvas.client_width < small_width)
+    })
   }
 
   <div class="picture">

@@ -1,6 +1,7 @@
 // The choice at the neck of a bend.
 import ../bends { Bend }
 import ../game
+import ../habits { Habit }
 import ../story/script
 import ./year { LastYear }
 
@@ -22,5 +23,17 @@ pub view NeckPanel(bend: Bend) {
         "Choose every year yourself. The dull ones cost {@dull} spark, and you have {game.life.spark}."
       </small>
     </button>
+    <button class="plain choice large" id="pinch" on.click={game.play(:pinch)}>
+      <strong>"Pinch it off"</strong>
+      <small>
+        "Wake up at {bend.to} with all your spark, and some explaining to do. The other you will get by on {autopilot_habits()}."
+      </small>
+    </button>
   </div>
+}
+
+pub fn autopilot_habits() -> Text {
+  practice = game.life.practice()
+  well_worn = Habit.all.filter(habit => habits.is_well_worn(practice, habit))
+  well_worn.map(habit => habit.label.lower_ascii()).join(" and ")
 }
