@@ -79,7 +79,13 @@ h1 {
   box-shadow: var(--lift);
 }
 
+.game p,
+.game ol { margin: 0 }
+
+.panel [tabindex="-1"] { outline: none }
+
 .panel h2 {
+  font-family: var(--font-heading);
   font-size: 1.75rem;
   font-weight: 500;
   line-height: 1.15;
@@ -256,6 +262,27 @@ h1 {
 .hints .photo { background: #fffdf6 }
 .hints small { color: var(--faded-ink); font-size: 0.74rem }
 .hints p { font: 0.98rem / 1.25 var(--font-heading) }
+
+.answer { font: 1.05rem / 1.25 var(--font-heading) }
+.own-up { border-style: dashed; background: none }
+
+.reaction {
+  display: grid;
+  gap: 0.85rem;
+  animation: appear 0.4s;
+}
+
+.reaction[data-verdict="caught"] h2 { color: #a8321f }
+.reaction:is([data-verdict="remembered"], [data-verdict="believed"]) h2 { color: #2f6f38 }
+.standing-now { color: var(--faded-ink) }
+.said { color: var(--faded-ink); font: italic 1.05rem / 1.3 var(--font-heading) }
+
+.truth {
+  padding: 0.8rem 1rem;
+  border-radius: 8px;
+  background: #e6eee2;
+  font: 1.08rem / 1.35 var(--font-heading);
+}
 
 /* How the life stands */
 

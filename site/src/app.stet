@@ -6,11 +6,12 @@ import ./views/kitchen_picture { KitchenPicture }
 import ./views/map { RiverMap }
 import ./views/neck { NeckPanel }
 import ./views/standing { Standing }
+import ./views/visitors { VisitorsPanel }
 import ./views/welcome { WelcomePanel }
 import ./views/year { YearPanel }
 
 view Page() {
-  <main class="light game">
+  <main class="light game" on.keydown={ignore_held_enter(event)}>
     <header>
       <h1>"Skip the Dull Parts"</h1>
       if game.seed is not none {
@@ -39,6 +40,9 @@ view Panel() {
   match game.life.stage {
     :living => <YearPanel/>
     :at_neck(bend) => <NeckPanel bend={bend}/>
+    :in_kitchen(kitchen) => if game.life.lakes.last() is some(bend) {
+      <VisitorsPanel kitchen={kitchen} bend={bend}/>
+    }
     else => <p>"The sea is in sight."</p>
   }
 }
@@ -52,4 +56,9 @@ fn start_over() {
   )
 
   if is_sure { game.forget() }
+}
+
+// The focus goes to the next choice each time, so holding Enter down would spend a life in seconds.
+fn ignore_held_enter(key: KeyEvent) {
+  if key.key == "Enter" and key.repeat { key.prevent_default() }
 }

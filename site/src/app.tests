@@ -30,6 +30,15 @@ test "a dull year costs a spark, and an eventful one doesn't" {
   expect text_of(tab, "#spark") == "Spark: 10 of 12" and tab.count(css(".sparks .spent")) == 2
 }
 
+test "a run of quick clicks goes through dull years, but not through an eventful one" {
+  tab = open_after(moves_until(12, :toil, []) + [:go_round])
+  tab.double_click(css("[data-habit=toil]"))
+  expect text_of(tab, "h2") == "Age 14"
+  choose(tab, "toil")
+  tab.double_click(css("[data-habit=toil]"))
+  expect text_of(tab, "h2") == "Age 16"
+}
+
 test "with no spark, the page says why only your usual choice is left" {
   tab = open_after(moves_until(30, :toil, []))
   expect tab.count(css(".choice:disabled")) == 0 and tab.count(css(".worn-out")) == 0

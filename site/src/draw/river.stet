@@ -10,8 +10,8 @@ import ./pen { Pen, arc, disc, ink, line, oval, serif, shape, sheet_height, shee
 
 const water = "#6db1c4"
 const bank = "#35687a"
-const still_water = "#a9c4b0"
-const still_bank = "#68877a"
+const still_water = "#8fb8a4"
+const still_bank = "#527868"
 const sand = "#ecd9a4"
 
 // On a small screen there's only room for the ages of each bend, and not for its name.
@@ -72,7 +72,7 @@ fn lake(pen: Pen, bend: Bend, settled: F64) {
 // Mist lies on a lake until you visit it.
 fn mist(pen: Pen, bend: Bend, motion: Motion) {
   shore = course.lake(bend)
-  pen.global_alpha = 0.42 * settled(motion, bend)
+  pen.global_alpha = 0.36 * settled(motion, bend)
   for i in 0..9 {
     drift = 12.0 * (motion.seconds * 0.35 + F64(i * 5 + Int(bend))).sin()
     middle = curve.along(shore, F64(i) / 8.0) + at(drift, 0.0)
@@ -122,7 +122,7 @@ fn year_mark(pen: Pen, age: Int, chart: Chart) {
 
 fn name(pen: Pen, bend: Bend, is_cut: Bool, is_small: Bool) {
   heart = course.heart(bend)
-  color = if is_cut { "#5f7a6c" } else { ink }
+  color = if is_cut { "#3f5e50" } else { ink }
   if is_small {
     words(pen, "{bend.from}–{bend.to}", heart, serif(31.0), color)
     return
@@ -131,7 +131,7 @@ fn name(pen: Pen, bend: Bend, is_cut: Bool, is_small: Bool) {
   (start, last_word) = bend.title.cut_last(' ')
   words(pen, start, heart - at(0.0, 19.0), serif(19.0, "italic"), color)
   words(pen, last_word else "", heart + at(0.0, 1.0), serif(19.0, "italic"), color)
-  words(pen, bend.ages(), heart + at(0.0, 24.0), serif(14.0), "#77684f")
+  words(pen, bend.ages(), heart + at(0.0, 24.0), serif(16.0), "#5f513c")
 }
 
 fn boat(pen: Pen, point: Point, seconds: F64) {

@@ -2,6 +2,7 @@
 import ../bends { Bend }
 import ../habits { Habit, PerHabit }
 import ../past { Year, first_age }
+import ../people { Person }
 import ./baby
 import ./childhood
 import ./committees
@@ -44,10 +45,19 @@ pub fn choice_at(age: Int, habit: Habit) -> Str {
   episode.ways.at(habit).choice
 }
 
-pub fn outcome_of(year: Year) -> Str {
-  if episode_at(year.age) is some(episode) { return episode.ways.at(year.habit).outcome }
-  outcomes = dull_outcomes.at(year.habit)
-  outcomes[year.age % outcomes.size]
+pub fn outcome_at(age: Int, habit: Habit) -> Str {
+  if episode_at(age) is some(episode) { return episode.ways.at(habit).outcome }
+  outcomes = dull_outcomes.at(habit)
+  outcomes[age % outcomes.size]
+}
+
+pub fn question_at(age: Int, asker: Person) -> Str {
+  if episode_at(age)?.subject == asker { mystery_at(age).question } else { mystery_at(age).gossip }
+}
+
+pub fn answer_at(age: Int, habit: Habit) -> Str {
+  episode = episode_at(age) else panic("nobody asks about a dull year")
+  episode.ways.at(habit).answer
 }
 
 // What a skipped year leaves for you to find. A dull one only shows which habit was in charge.

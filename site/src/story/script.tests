@@ -1,5 +1,3 @@
-import ../people
-
 fn eventful_ages(bend: Bend) -> List<Int> {
   List.filled_by(bend.length(), i => bend.from + i).filter(age => episode_at(age) is not none)
 }

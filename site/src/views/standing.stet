@@ -2,9 +2,10 @@
 import ../bends { last_age }
 import ../game
 import ../habits { Habit }
-import ../life { full_spark, most_fondness, shore_fondness }
+import ../life { full_spark, shore_fondness }
 import ../people
 import ./habit_tag { HabitTag }
+import ./hearts { Hearts }
 
 pub view Standing() {
   <div class="standing">
@@ -63,17 +64,9 @@ view People() {
     <h3>"People " <small>"{shore_fondness} hearts, and they’ll see you off"</small></h3>
     <ul class="people">
       for person in people.known_at(game.life.age()) {
-        fondness = game.life.fondness(person)
         <li>
           <span>{game.cast.name(person)} " " <small>{person.role}</small></span>
-          <span
-            class="hearts"
-            role="img"
-            aria-label={fondness.with_noun("heart", "hearts")}
-            key={fondness}
-          >
-            {"♥".repeat(fondness)}<span class="spent">{"♡".repeat(most_fondness - fondness)}</span>
-          </span>
+          <Hearts count={game.life.fondness(person)}/>
         </li>
       }
     </ul>

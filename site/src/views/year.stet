@@ -7,13 +7,19 @@ import ./habit_tag { HabitTag }
 
 pub view YearPanel() {
   live age = game.life.age()
+  live is_dull = script.episode_at(@age) is none
   live place = bends.holding(@age)?.title else "Childhood"
+
+  // You can click through dull years as fast as you like, but the run stops when something happens.
+  fn choose(habit: Habit, click: PointerEvent) {
+    if @is_dull or click.click_count <= 1 { game.play(:choose(habit)) }
+  }
 
   <LastYear/>
   <hgroup>
     <p class="eyebrow">
       "{@place} · "
-      if script.episode_at(@age) is none { "a dull year" } else { "something happens" }
+      if @is_dull { "a dull year" } else { "something happens" }
     </p>
     <h2>"Age {@age}"</h2>
   </hgroup>
@@ -25,7 +31,7 @@ pub view YearPanel() {
         data-habit={habit.name}
         autofocus={habit == :please}
         disabled={not game.life.can_choose(habit)}
-        on.click={game.play(:choose(habit))}
+        on.click={choose(habit, event)}
       >
         <span>{script.choice_at(@age, habit)}</span>
         <HabitTag habit={habit}/>
@@ -44,7 +50,7 @@ pub view LastYear() {
   <div class="last-year" aria-live="polite">
     if game.life.diary().last() is some(year) and year.age + 1 == game.life.age() {
       <p key={year.age} style.border-color={year.habit.color}>
-        {game.cast.fill_in(script.outcome_of(year))}
+        {game.cast.fill_in(script.outcome_at(year.age, year.habit))}
       </p>
     } else if game.life.lakes.is_empty() {
       <p>

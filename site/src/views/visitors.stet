@@ -1,0 +1,117 @@
+// The conversation at the kitchen door.
+import ../bends { Bend }
+import ../game
+import ../habits { Habit }
+import ../kitchen { Exchange, Kitchen, Question }
+import ../story/script
+import ./hearts { Hearts }
+import ./neck { autopilot_habits }
+
+pub view VisitorsPanel(kitchen: Kitchen, bend: Bend) {
+  if kitchen.question() is some(question) {
+    <Asking question={question}/>
+    return
+  }
+
+  if kitchen.exchanges.last() is some(exchange) {
+    <Reaction exchange={exchange}/>
+  } else {
+    <Arrival bend={bend}/>
+  }
+
+  left = kitchen.visitors_left()
+
+  <button
+    class="primary onward"
+    id="onward"
+    autofocus
+    on.click={game.play(if left > 0 { :open_door } else { :leave_kitchen })}
+  >
+    if left > 0 { "Answer the door ({left} waiting)" } else { "Back to the river" }
+  </button>
+}
+
+view Arrival(bend: Bend) {
+  <hgroup>
+    <p class="eyebrow">"{bend.length()} years later"</p>
+    <h2>"You are {bend.to}, and in a kitchen."</h2>
+  </hgroup>
+  <p class="prompt">
+    "The kettle is on. Someone with your face has been living here, and getting by on {autopilot_habits()}."
+  </p>
+  <p>
+    "Look around. Each thing that happened has left a photograph and, somewhere, a keepsake. Either one rules out half of the answers."
+  </p>
+  <p>
+    "Notice who’s in each photograph. They were there, and will catch a false story. Anyone else will believe you."
+  </p>
+}
+
+view Asking(question: Question) {
+  live mystery = script.mystery_at(question.age)
+
+  <hgroup>
+    <p class="eyebrow">"{@mystery.topic.label} · aged {question.age}"</p>
+    <h2>"{game.cast.name(question.asker)} asks"</h2>
+  </hgroup>
+  <p class="prompt" id="question" tabindex="-1" autofocus>
+    "“{game.cast.fill_in(script.question_at(question.age, question.asker))}”"
+  </p>
+  <div class="choices" role="group" aria-labelledby="question">
+    for i, habit in question.answers key i {
+      <button class="plain choice answer" on.click={game.play(:reply(:bluff(habit)))}>
+        {quoted(question.age, habit)}
+      </button>
+    }
+    <button class="plain choice own-up" on.click={game.play(:reply(:own_up))}>
+      "Admit that you don’t remember"
+    </button>
+  </div>
+  <p class="note">
+    "A story that goes down well wins a heart, and being caught costs two. Admitting it costs nothing. You can still look around."
+  </p>
+}
+
+pub fn quoted(age: Int, habit: Habit) -> Text { "“{script.answer_at(age, habit)}”" }
+
+view Reaction(exchange: Exchange) {
+  live name = game.cast.name(exchange.asker)
+
+  <div class="reaction" data-verdict={exchange.verdict.name} role="status">
+    <h2>{headline(exchange, @name)}</h2>
+    <p class="said">
+      if exchange.reply is :bluff(habit) {
+        {quoted(exchange.age, habit)}
+      } else {
+        "“I’m sorry. I was miles away.”"
+      }
+    </p>
+    <p class="prompt">{response(exchange, @name)}</p>
+    <p class="standing-now">
+      "{@name}, {exchange.asker.role} " <Hearts count={game.life.fondness(exchange.asker)}/>
+    </p>
+    if exchange.truth is some(habit) {
+      <p class="truth">{game.cast.fill_in(script.outcome_at(exchange.age, habit))}</p>
+    }
+  </div>
+}
+
+fn headline(exchange: Exchange, name: Str) -> Text {
+  match exchange.verdict {
+    :remembered => "{name} is touched."
+    :believed => "{name} believes you."
+    :caught => "{name} knows better."
+    :forgiven => "{name} sighs."
+    :shrugged => "{name} shrugs."
+  }
+}
+
+fn response(exchange: Exchange, name: Str) -> Text {
+  match exchange.verdict {
+    :remembered => "That’s just how it was, and {name} was there to see it."
+    :believed => "{name} wasn’t there, and goes away happy. It may even be true."
+    :caught => "There’s a long silence. {name} was there, and tells you how it really went."
+    :forgiven => "“You often were.” {name} was there, and tells you how it went."
+    :shrugged => "{name} wasn’t there either, so that makes two of you."
+  }
+}

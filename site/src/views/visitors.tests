@@ -1,0 +1,80 @@
+import test_tabs { BrowserTab, css }
+import ../lives { moves_until }
+import ../tabs { open_after, text_of }
+
+with test_tabs
+
+// Someone who only keeps busy has skipped from 20 to 27. They promised their Saturdays to the pie
+// shop, burned Pike's lawn and married Callum. With this seed, Otto asks about his own promise.
+// Then Wren asks about the lawn and Otto about the wedding, though neither was there.
+fn arrive() -> BrowserTab { open_after(moves_until(20, :toil, []) + [:pinch], seed: 0) }
+
+fn tell(tab: BrowserTab, answer: Str) {
+  tab.click(css("#onward"))
+  tab.click(answer)
+}
+
+const admit = "Admit that you don’t remember"
+
+test "the true story wins a heart" {
+  tab = arrive()
+  expect text_of(tab, ".people .hearts") == "♥♥♥♡♡ | ♥♥♥♡♡ | ♥♥♡♡♡ | ♥♥♡♡♡"
+  tab.click("Answer the door (3 waiting)")
+  expect text_of(tab, "#question").contains("what did we shake hands on?")
+  tab.click("“My Saturdays, for the pie shop.”")
+  expect text_of(tab, "h2") == "Otto is touched."
+  expect text_of(tab, ".reaction .hearts") == "♥♥♥♥♡"
+}
+
+test "someone in the photograph catches a false story, and tells you the true one" {
+  tab = arrive()
+  tab.click("The left photograph")
+  expect text_of(tab, ".hints small").contains("Otto")
+  tell(tab, "“My savings, for the pie shop.”")
+  expect text_of(tab, "h2") == "Otto knows better."
+  expect text_of(tab, ".truth").ends_with("You promise him all your Saturdays.")
+  expect text_of(tab, ".people .hearts") == "♥♥♥♡♡ | ♥♡♡♡♡ | ♥♥♡♡♡ | ♥♥♡♡♡"
+}
+
+test "someone who isn't in the photograph believes a false story, and gives nothing away" {
+  tab = arrive()
+  tab.click("The middle photograph")
+  expect not text_of(tab, ".hints small").contains("Wren")
+  tell(tab, admit)
+  expect text_of(tab, "h2") == "Otto sighs." and text_of(tab, ".reaction .hearts") == "♥♥♥♡♡"
+  tab.click(css("#onward"))
+  expect text_of(tab, "#question").contains("Pike won’t say good morning to you.")
+  tab.click("“My brass band played in the shed.”")
+  expect text_of(tab, "h2") == "Wren believes you." and tab.count(css(".truth")) == 0
+  expect text_of(tab, ".reaction .hearts") == "♥♥♥♥♡"
+}
+
+test "you find out whom you married once you leave the kitchen" {
+  tab = arrive()
+  for _ in 0..3 { tell(tab, admit) }
+  expect text_of(tab, "h2") == "Otto shrugs." and not tab.screen().contains("Callum")
+  tab.click("Back to the river")
+  expect text_of(tab, "h2") == "The Small Hours" and text_of(tab, ".people").contains("Callum")
+}
+
+test "a double click on the door doesn't answer the question behind it" {
+  tab = arrive()
+  tab.double_click(css("#onward"))
+  expect text_of(tab, "h2") == "Otto asks"
+}
+
+test "holding Enter down makes just one move" {
+  tab = open_after([])
+  tab.focus(css("[data-habit=please]"))
+  tab.key_down("enter")
+  for _ in 0..5 { tab.key_repeat("enter") }
+  expect text_of(tab, "h2") == "Age 10"
+}
+
+test "a reload in the middle of a question asks it again, with the same answers" {
+  tab = arrive()
+  tab.click(css("#onward"))
+  answers = text_of(tab, ".answer")
+  tab.reload()
+  expect text_of(tab, "h2") == "Otto asks" and text_of(tab, ".answer") == answers
+}
