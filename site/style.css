@@ -61,6 +61,24 @@ h1 {
   height: 100%;
 }
 
+.overlay { position: absolute }
+
+.overlay > * {
+  position: absolute;
+  inset: 0;
+  width: 100%;
+  height: 100%;
+}
+
+.neck {
+  cursor: grab;
+  touch-action: none;
+  user-select: none;
+  -webkit-user-select: none;
+}
+
+.neck:active { cursor: grabbing }
+
 /* The color drains out of a life that has no spark. */
 .stage .picture { transition: filter 1.5s }
 .stage.weary .picture { filter: saturate(0.25) }
@@ -205,7 +223,6 @@ h1 {
 @keyframes come-to { from { filter: blur(14px) brightness(1.4) } }
 
 .spot {
-  position: absolute;
   min-height: 0;
   padding: 0;
   border-radius: 8px;

@@ -2,9 +2,10 @@
 import widgets/dialog
 import ./draw/chart
 import ./game
+import ./pinching
 import ./views/kitchen_picture { KitchenPicture }
 import ./views/map { RiverMap }
-import ./views/neck { NeckPanel }
+import ./views/neck { CrossingPanel, NeckPanel }
 import ./views/standing { Standing }
 import ./views/visitors { VisitorsPanel }
 import ./views/welcome { WelcomePanel }
@@ -19,10 +20,10 @@ view Page() {
       }
     </header>
     <div class="stage" class.weary={game.life.spark == 0}>
-      if game.life.stage is :in_kitchen(kitchen) and game.life.lakes.last() is some(bend) {
+      if game.life.stage is :in_kitchen(kitchen, bend) and not pinching.cut.running {
         <KitchenPicture kitchen={kitchen} bend={bend}/>
       } else {
-        <RiverMap key={game.seed else 0} chart={chart.of(game.life)}/>
+        <RiverMap key={game.seed else 0} chart={chart.of(game.life, pinching.squeeze.running)}/>
       }
     </div>
     <section class="panel" aria-label="What now"><Panel/></section>
@@ -40,9 +41,8 @@ view Panel() {
   match game.life.stage {
     :living => <YearPanel/>
     :at_neck(bend) => <NeckPanel bend={bend}/>
-    :in_kitchen(kitchen) => if game.life.lakes.last() is some(bend) {
-      <VisitorsPanel kitchen={kitchen} bend={bend}/>
-    }
+    :in_kitchen(_, bend) if pinching.cut.running => <CrossingPanel bend={bend}/>
+    :in_kitchen(kitchen, bend) => <VisitorsPanel kitchen={kitchen} bend={bend}/>
     else => <p>"The sea is in sight."</p>
   }
 }

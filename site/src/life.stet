@@ -17,7 +17,7 @@ pub const full_spark = 12
 pub const most_fondness = 5
 pub const shore_fondness = 4
 
-pub type Stage = living | at_neck(Bend) | in_kitchen(Kitchen) | near_sea | at_sea
+pub type Stage = living | at_neck(Bend) | in_kitchen(Kitchen, after: Bend) | near_sea | at_sea
 
 pub type Move =
   | choose(Habit)
@@ -43,7 +43,7 @@ pub type Life {
   pub readonly exchanges: List<Exchange> = [],
 }
   // A kitchen's hints come from this life's own past, and from the stretch that was just skipped.
-  claim if @stage is :in_kitchen(kitchen) { kitchen.follows(@past.years) }
+  claim if @stage is :in_kitchen(kitchen, _) { kitchen.follows(@past.years) }
   // You can only visit a lake that you cut off, and only near the sea.
   claim if @visited_lake is some(bend) { @lakes.has(bend) and @stage is :near_sea | :at_sea }
   claim if @stage is :near_sea | :at_sea { @past.age() >= last_age }
@@ -79,8 +79,8 @@ pub fn Life.make(edit self, move: Move) -> Bool {
     :choose(habit) => @choose(habit)
     :go_round => @go_round()
     :pinch => @pinch()
-    :look(spot) => if edit @stage is :in_kitchen(kitchen) { kitchen.look(spot) } else { false }
-    :open_door => if edit @stage is :in_kitchen(kitchen) { kitchen.open_door() } else { false }
+    :look(spot) => if edit @stage is :in_kitchen(kitchen, _) { kitchen.look(spot) } else { false }
+    :open_door => if edit @stage is :in_kitchen(kitchen, _) { kitchen.open_door() } else { false }
     :reply(reply) => @reply(reply)
     :leave_kitchen => @leave_kitchen()
     :visit_lake(bend) => @visit_lake(bend)
@@ -122,12 +122,12 @@ fn Life.pinch(edit self) -> Bool {
   skipped = @past.skip(bend.length(), @seed)
   @lakes.push(bend)
   @spark = full_spark
-  @stage = :in_kitchen(Kitchen(skipped, @seed))
+  @stage = :in_kitchen(Kitchen(skipped, @seed), bend)
   true
 }
 
 fn Life.reply(edit self, reply: Reply) -> Bool {
-  answered = if edit @stage is :in_kitchen(kitchen) { kitchen.reply(reply) } else { none }
+  answered = if edit @stage is :in_kitchen(kitchen, _) { kitchen.reply(reply) } else { none }
   exchange = answered else return false
   @change_fondness(exchange.asker, exchange.verdict.fondness)
   @exchanges.push(exchange)
@@ -135,7 +135,7 @@ fn Life.reply(edit self, reply: Reply) -> Bool {
 }
 
 fn Life.leave_kitchen(edit self) -> Bool {
-  :in_kitchen(kitchen) = @stage else return false
+  :in_kitchen(kitchen, _) = @stage else return false
   if kitchen.visitors_left() > 0 { return false }
   @stage = stage_at(@age())
   true
@@ -190,9 +190,6 @@ fn Life.is_in_visited_lake(self, year: Year) -> Bool {
 
 // If you skipped your wedding, you meet your other half once you've left that kitchen.
 pub fn Life.cast(self) -> Cast {
-  if @stage is :in_kitchen(_) and @lakes.last() == bends.holding(people.wedding_age) {
-    return Cast {}
-  }
-
+  if @stage is :in_kitchen(_, bend) and bend.holds(people.wedding_age) { return Cast {} }
   Cast { match_made: @past.years.first_where(year => year.age == people.wedding_age)?.habit }
 }

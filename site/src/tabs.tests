@@ -1,6 +1,7 @@
 // Opens the page partway through a life.
 import json
 import test_tabs { BrowserTab, css, open_blank_tab }
+import ./draw/curve { Point }
 import ./life { Move }
 
 pub fn open_after(moves: [Move], seed: Int = 1) -> BrowserTab {
@@ -14,3 +15,10 @@ pub fn open_after(moves: [Move], seed: Int = 1) -> BrowserTab {
 pub fn choose(tab: BrowserTab, habit: Str) { tab.click(css("[data-habit={habit}]")) }
 
 pub fn text_of(tab: BrowserTab, selector: Str) -> Text { tab.texts(css(selector)).join(" | ") }
+
+// The color at a point of a picture, which is given in the units that it's drawn in.
+pub fn color_on(tab: BrowserTab, canvas: Str, point: Point) -> (Int, Int, Int) {
+  scale = tab.bounding_box(css(canvas)).width / 1000.0
+  color = tab.color_at(css(canvas), point.x * scale, point.y * scale)
+  (color.r, color.g, color.b)
+}

@@ -3,17 +3,33 @@ import ../bends { Bend, last_age }
 import ../life { Life }
 import ../past { Year }
 
-pub data Chart { boat_age: F64, lakes: List<Bend>, diary: List<Year>, visited_lake: Bend? }
+// `neck` is the bend that could be pinched off now, and `is_squeezed` says that it's held down.
+pub data Chart {
+  boat_age: F64,
+  lakes: List<Bend>,
+  diary: List<Year>,
+  visited_lake: Bend?,
+  neck: Bend?,
+  is_squeezed: Bool,
+}
 
-pub fn of(life: Life) -> Chart {
+pub fn of(life: Life, is_squeezed: Bool) -> Chart {
   boat_age = match life.stage {
     :living => F64(life.age()) + 0.5
-    :at_neck(_) | :in_kitchen(_) => F64(life.age())
+    :at_neck(_) | :in_kitchen(_, _) => F64(life.age())
     :near_sea => F64(last_age) + 0.25
     :at_sea => F64(last_age) + 0.95
   }
 
-  Chart { boat_age, lakes: life.lakes, diary: life.diary(), visited_lake: life.visited_lake }
+  neck = if life.stage is :at_neck(bend) { some(bend) } else { none }
+  Chart {
+    boat_age,
+    lakes: life.lakes,
+    diary: life.diary(),
+    visited_lake: life.visited_lake,
+    neck,
+    is_squeezed,
+  }
 }
 
 // A bend's pinch goes from 0 to 1. The sides of its neck meet at this point, and after that the
@@ -28,10 +44,14 @@ pub fn Chart.at_rest(self) -> Motion {
 }
 
 fn Chart.pinch_wanted(self, bend: Bend) -> F64 {
-  if @lakes.has(bend) { 1.0 } else { 0.0 }
+  if @lakes.has(bend) { 1.0 } else if @is_squeezed and @neck == bend { breakthrough } else { 0.0 }
 }
 
-const pinch_per_second = 0.5
+// How long a neck has to be held down.
+pub const hold_time = 700ms
+
+// At this rate, the sides of a neck meet just as the hold ends.
+const pinch_per_second = breakthrough * 1000.0 / F64(hold_time.ms())
 
 pub fn Motion.follow(edit self, chart: Chart, seconds: F64) {
   @seconds += seconds

@@ -69,6 +69,9 @@ pub fn lake(bend: Bend, settled: F64 = 1.0) -> List<Point> {
 
 pub fn neck(bend: Bend) -> Point { place(bend, 0.0, 52.0) }
 
+// Open ground across the axis from a neck, with room for a few words.
+pub fn opposite_neck(bend: Bend) -> Point { place(bend, 0.0, -30.0) }
+
 // The middle of the land that a bend goes round.
 pub fn heart(bend: Bend) -> Point {
   (girth, _) = girth_and_lean(bend)

@@ -6,12 +6,15 @@ import ../story/script
 import ./chart { Chart, Motion, breakthrough }
 import ./course
 import ./curve { Point, at, mix, progress }
-import ./pen { Pen, arc, disc, ink, line, oval, serif, shape, sheet_height, sheet_width, words }
+import ./pen {
+  Area, Pen, arc, block, disc, ink, line, oval, serif, shape, sheet_height, sheet_width, words,
+}
 
 const water = "#6db1c4"
 const bank = "#35687a"
 const still_water = "#8fb8a4"
 const still_bank = "#527868"
+const pincer_color = "#a8321f"
 const sand = "#ecd9a4"
 
 // On a small screen there's only room for the ages of each bend, and not for its name.
@@ -30,6 +33,7 @@ pub fn paint(pen: Pen, chart: Chart, motion: Motion, is_small: Bool) {
     name(pen, bend, chart.lakes.has(bend), is_small)
   }
 
+  if chart.neck is some(bend) { pincers(pen, bend, motion, is_small) }
   boat(pen, course.position(motion.boat_age, chart.lakes), motion.seconds)
 }
 
@@ -132,6 +136,23 @@ fn name(pen: Pen, bend: Bend, is_cut: Bool, is_small: Bool) {
   words(pen, start, heart - at(0.0, 19.0), serif(19.0, "italic"), color)
   words(pen, last_word else "", heart + at(0.0, 1.0), serif(19.0, "italic"), color)
   words(pen, bend.ages(), heart + at(0.0, 24.0), serif(16.0), "#5f513c")
+}
+
+// Two arrows that press on the neck of the bend ahead.
+fn pincers(pen: Pen, bend: Bend, motion: Motion, is_small: Bool) {
+  neck = course.neck(bend)
+  gap = mix(41.0 + 3.0 * (motion.seconds * 3.0).sin(), 19.0, motion.pinch(bend) / breakthrough)
+  for side in [-1.0, 1.0] {
+    tip = neck + at(gap * side, 0.0)
+    arrow = [tip, tip + at(19.0 * side, -12.0), tip + at(19.0 * side, 12.0), tip]
+    line(pen, arrow, 5.0, "#fffaf0")
+    shape(pen, arrow, pincer_color)
+  }
+
+  if is_small { return }
+  label = course.opposite_neck(bend)
+  block(pen, Area(label.x - 56.0, label.y - 13.0, 112.0, 26.0), pincer_color, 13.0)
+  words(pen, "Hold to pinch", label, serif(16.0, "italic"), "white")
 }
 
 fn boat(pen: Pen, point: Point, seconds: F64) {

@@ -2,12 +2,12 @@
 import browser
 import ../bends { Bend }
 import ../draw/figure { Mood }
-import ../draw/pen { sheet_height, sheet_width }
 import ../draw/room { Room }
 import ../game
 import ../kitchen { Hint, Kitchen, Spot }
 import ../people { Person }
 import ./frames
+import ./overlay { Overlay }
 
 pub view KitchenPicture(kitchen: Kitchen, bend: Bend) {
   live shown = Room {
@@ -33,19 +33,16 @@ pub view KitchenPicture(kitchen: Kitchen, bend: Bend) {
       on.mount={await animate(element)}
     ></canvas>
     for spot in Spot.all {
-      area = room.area_of(spot)
-      <button
-        class="plain spot"
-        class.seen={kitchen.seen.has(spot)}
-        aria-label={spot.label}
-        title={spot.label}
-        disabled={not kitchen.can_look(spot)}
-        style.left="{100.0 * area.x / sheet_width}%"
-        style.top="{100.0 * area.y / sheet_height}%"
-        style.width="{100.0 * area.width / sheet_width}%"
-        style.height="{100.0 * area.height / sheet_height}%"
-        on.click={game.play(:look(spot))}
-      ></button>
+      <Overlay area={room.area_of(spot)}>
+        <button
+          class="plain spot"
+          class.seen={kitchen.seen.has(spot)}
+          aria-label={spot.label}
+          title={spot.label}
+          disabled={not kitchen.can_look(spot)}
+          on.click={game.play(:look(spot))}
+        ></button>
+      </Overlay>
     }
   </div>
   <Notes kitchen={kitchen}/>

@@ -1,4 +1,4 @@
-import test_tabs { css }
+import test_tabs { css, wait }
 import ../lives { moves_until }
 import ../tabs { open_after, text_of }
 
@@ -8,6 +8,7 @@ test "a pinch takes you to a kitchen, and its years count as skipped" {
   tab = open_after(moves_until(20, :toil, []))
   expect text_of(tab, "#pinch small").ends_with("will get by on keeping busy.")
   tab.click(css("#pinch"))
+  wait(3s)
   expect tab.is_visible(css("#kitchen"))
   expect text_of(tab, "#ledger") == "20 lived + 7 skipped = age 27"
   expect text_of(tab, "#spark") == "Spark: 12 of 12"

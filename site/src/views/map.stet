@@ -1,10 +1,14 @@
 // The map of the river: a canvas for the land, and another over it for all that moves.
 import browser
+import ../bends { Bend }
 import ../draw/chart { Chart }
+import ../draw/course
 import ../draw/land
-import ../draw/pen
+import ../draw/pen { Area }
 import ../draw/river
+import ../pinching
 import ./frames
+import ./overlay { Overlay }
 
 // Below this width in pixels, the names of the bends would be too small to read.
 const small_width = 560
@@ -33,7 +37,25 @@ pub view RiverMap(chart: Chart) {
       aria-label="A map of your life as a river"
       on.mount={await animate(element)}
     ></canvas>
+    if chart.neck is some(bend) { <Neck bend={bend}/> }
   </div>
+}
+
+// The panel has a button for the same move, so this one is only for a pointer.
+view Neck(bend: Bend) {
+  live middle = course.neck(bend)
+
+  <Overlay area={Area(@middle.x - 70.0, @middle.y - 100.0, 140.0, 200.0)}>
+    <div
+      class="neck"
+      aria-hidden="true"
+      on.pointerdown={if event.button == 0 { pinching.squeeze() }}
+      on.pointerup={pinching.let_go()}
+      on.pointerleave={pinching.let_go()}
+      on.pointercancel={pinching.let_go()}
+      on.contextmenu.prevent={}
+    ></div>
+  </Overlay>
 }
 
 fn keep_land_painted(canvas: HTMLCanvasElement) {

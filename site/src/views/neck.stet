@@ -2,6 +2,7 @@
 import ../bends { Bend }
 import ../game
 import ../habits { Habit }
+import ../pinching
 import ../story/script
 import ./year { LastYear }
 
@@ -23,13 +24,21 @@ pub view NeckPanel(bend: Bend) {
         "Choose every year yourself. The dull ones cost {@dull} spark, and you have {game.life.spark}."
       </small>
     </button>
-    <button class="plain choice large" id="pinch" on.click={game.play(:pinch)}>
+    <button class="plain choice large" id="pinch" on.click={pinching.cut()}>
       <strong>"Pinch it off"</strong>
       <small>
         "Wake up at {bend.to} with all your spark, and some explaining to do. The other you will get by on {autopilot_habits()}."
       </small>
     </button>
   </div>
+}
+
+pub view CrossingPanel(bend: Bend) {
+  <hgroup role="status">
+    <p class="eyebrow">"{bend.title} · {bend.ages()}"</p>
+    <h2>"You let your mind wander…"</h2>
+  </hgroup>
+  <p class="prompt">"The river takes the short way. Somebody very like you takes the long one."</p>
 }
 
 pub fn autopilot_habits() -> Text {

@@ -1,0 +1,96 @@
+import test_tabs { BrowserTab, css, wait }
+import ../draw/curve { at }
+import ../lives { moves_until }
+import ../tabs { color_on, open_after, text_of }
+
+with test_tabs
+
+const roam_green = (0x3f, 0x8a, 0x45)
+const please_gold = (0xd9, 0x96, 0x1a)
+const hull_brown = (0x7a, 0x3f, 0x2a)
+
+fn at_first_neck() -> BrowserTab { open_after(moves_until(12, :toil, [])) }
+
+fn hold_neck(tab: BrowserTab) {
+  tab.point_at(css(".neck"), 40.0, 60.0)
+  tab.pointer_down()
+}
+
+test "holding the neck pinches the bend off, and the map shows that before the kitchen comes" {
+  tab = at_first_neck()
+  hold_neck(tab)
+  wait(1s)
+  expect text_of(tab, "h2") == "You let your mind wander…" and tab.is_visible(css("#river"))
+  tab.pointer_up()
+  wait(2s)
+  expect text_of(tab, "h2") == "You are 20, and in a kitchen."
+}
+
+test "letting go too soon, or sliding off, leaves the bend alone" {
+  tab = at_first_neck()
+  hold_neck(tab)
+  wait(500ms)
+  tab.pointer_up()
+  hold_neck(tab)
+  wait(500ms)
+  tab.hover(css("h1"))
+  wait(2s)
+  expect text_of(tab, "#ledger") == "12 lived + 0 skipped = age 12"
+}
+
+test "a touch that the browser cancels leaves the bend alone" {
+  tab = at_first_neck()
+  tab.finger_down(css(".neck"), 40.0, 60.0)
+  wait(300ms)
+  tab.cancel_touch()
+  wait(2s)
+  expect text_of(tab, "#ledger") == "12 lived + 0 skipped = age 12"
+}
+
+test "going round by the keyboard while the neck is held doesn't cut it" {
+  tab = at_first_neck()
+  hold_neck(tab)
+  tab.press_in(css("#go-round"), "enter")
+  wait(2s)
+  expect text_of(tab, "h2") == "Age 12"
+}
+
+test "a reload while the boat is crossing finds you in the kitchen" {
+  tab = at_first_neck()
+  tab.click(css("#pinch"))
+  tab.reload()
+  expect text_of(tab, "h2") == "You are 20, and in a kitchen."
+}
+
+test "a year that you lived has its habit's color, and a skipped one keeps its secret" {
+  tab = open_after(
+    moves_until(21, :roam, [:school]) + [:choose(:please), :choose(:roam), :choose(:roam)]
+  )
+  wait(3s)
+  expect color_on(tab, "#river", course.year_mark(10)) == roam_green
+  expect color_on(tab, "#river", course.year_mark(21)) == please_gold
+  expect color_on(tab, "#river", course.year_mark(14)) != roam_green
+  expect color_on(tab, "#river", course.year_mark(25)) != roam_green
+}
+
+test "the boat sails to the year that you're living" {
+  tab = open_after(moves_until(14, :roam, []))
+  wait(4s)
+  hull = at(0.0, 2.0)
+  expect color_on(tab, "#river", course.year_mark(14) + hull) == hull_brown
+  tab.click(css("[data-habit=roam]"))
+  wait(3s)
+  expect color_on(tab, "#river", course.year_mark(15) + hull) == hull_brown
+}
+
+test "water runs across a neck only once it has been cut" {
+  channel = course.position(16.0, [:school]) + at(0.0, 5.0)
+  tab = at_first_neck()
+  wait(1s)
+  expect not is_river(color_on(tab, "#river", channel))
+  tab.click(css("#pinch"))
+  wait(2100ms)
+  expect is_river(color_on(tab, "#river", channel))
+}
+
+fn is_river(color: (Int, Int, Int)) -> Bool { color.2 > color.1 > color.0 + 20 }
