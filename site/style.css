@@ -301,6 +301,52 @@ h1 {
   font: 1.08rem / 1.35 var(--font-heading);
 }
 
+/* The lakes */
+
+.lake {
+  border: 2px dashed rgb(44 100 121 / 0.55);
+  border-radius: 50%;
+  background: none;
+  cursor: pointer;
+}
+
+.lake:hover {
+  border-style: solid;
+  background: rgb(255 255 255 / 0.3);
+}
+
+.diary {
+  display: grid;
+  gap: 0.9rem;
+  max-height: max(20rem, 100dvh - 18.5rem);
+  padding: 0.8rem 0.5rem 0.8rem 0;
+  overflow-y: auto;
+  border-block: 1px solid var(--rule);
+  list-style: none;
+  animation: appear 1s;
+}
+
+.diary li { margin: 0 }
+
+.diary header {
+  display: flex;
+  justify-content: space-between;
+  color: var(--faded-ink);
+  font-size: 0.78rem;
+}
+
+.diary p { font: 1.03rem / 1.3 var(--font-heading) }
+.diary .dull p { color: var(--faded-ink); font-size: 0.95rem }
+
+.diary .you-said {
+  margin-top: 0.35rem;
+  padding: 0.4rem 0.6rem;
+  border-radius: 4px;
+  background: #f8ecbf;
+  font-size: 0.92rem;
+  font-style: italic;
+}
+
 /* How the life stands */
 
 .standing {

@@ -3,6 +3,7 @@ import widgets/dialog
 import ./draw/chart
 import ./game
 import ./pinching
+import ./views/estuary { EstuaryPanel }
 import ./views/kitchen_picture { KitchenPicture }
 import ./views/map { RiverMap }
 import ./views/neck { CrossingPanel, NeckPanel }
@@ -43,7 +44,7 @@ view Panel() {
     :at_neck(bend) => <NeckPanel bend={bend}/>
     :in_kitchen(_, bend) if pinching.cut.running => <CrossingPanel bend={bend}/>
     :in_kitchen(kitchen, bend) => <VisitorsPanel kitchen={kitchen} bend={bend}/>
-    else => <p>"The sea is in sight."</p>
+    :near_sea | :at_sea => <EstuaryPanel/>
   }
 }
 

@@ -141,8 +141,12 @@ fn Life.leave_kitchen(edit self) -> Bool {
   true
 }
 
+pub fn Life.can_visit_a_lake(self) -> Bool {
+  @stage is :near_sea and @visited_lake is none and not @lakes.is_empty()
+}
+
 fn Life.visit_lake(edit self, bend: Bend) -> Bool {
-  if @stage is not :near_sea or @visited_lake is not none or not @lakes.has(bend) { return false }
+  if not @can_visit_a_lake() or not @lakes.has(bend) { return false }
   @visited_lake = bend
   true
 }

@@ -6,7 +6,9 @@ import ../draw/course
 import ../draw/land
 import ../draw/pen { Area }
 import ../draw/river
+import ../game
 import ../pinching
+import ./estuary
 import ./frames
 import ./overlay { Overlay }
 
@@ -38,6 +40,9 @@ pub view RiverMap(chart: Chart) {
       on.mount={await animate(element)}
     ></canvas>
     if chart.neck is some(bend) { <Neck bend={bend}/> }
+    if game.life.can_visit_a_lake() {
+      for bend in chart.lakes { <Lake bend={bend}/> }
+    }
   </div>
 }
 
@@ -55,6 +60,18 @@ view Neck(bend: Bend) {
       on.pointercancel={pinching.let_go()}
       on.contextmenu.prevent={}
     ></div>
+  </Overlay>
+}
+
+view Lake(bend: Bend) {
+  live middle = course.heart(bend)
+
+  <Overlay area={Area(@middle.x - 92.0, @middle.y - 92.0, 184.0, 184.0)}>
+    <button
+      class="plain lake"
+      aria-label="Visit {bend.title}"
+      on.click={await estuary.visit(bend)}
+    ></button>
   </Overlay>
 }
 

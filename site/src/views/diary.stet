@@ -1,0 +1,39 @@
+// Years to read back, with whatever you said about them in a kitchen.
+import ../game
+import ../habits { Habit }
+import ../kitchen { Exchange }
+import ../past { Year }
+import ../story/script
+import ./habit_tag { HabitTag }
+
+pub view Diary(years: List<Year>, label: Str) {
+  <ol class="diary" aria-label={label} tabindex="0">
+    for year in years key year.age {
+      <li class.dull={script.episode_at(year.age) is none}>
+        <header><strong>"Age {year.age}"</strong><HabitTag habit={year.habit}/></header>
+        <p>{game.cast.fill_in(entry(year))}</p>
+        if game.life.exchanges.first_where(exchange => exchange.age == year.age) is some(exchange) {
+          <p class="you-said">{looking_back(exchange, year.habit)}</p>
+        }
+      </li>
+    }
+  </ol>
+}
+
+fn entry(year: Year) -> Text {
+  "{script.prompt_at(year.age)} {script.outcome_at(year.age, year.habit)}"
+}
+
+fn looking_back(exchange: Exchange, truth: Habit) -> Text {
+  name = game.cast.name(exchange.asker)
+  :bluff(story) = exchange.reply else return "You told {name} that you didn’t remember."
+  verdict = if story == truth {
+    "It was true."
+  } else if exchange.verdict == :caught {
+    "{name} knew better."
+  } else {
+    "It wasn’t true, and {name} still believes it."
+  }
+
+  "You told {name}, “{script.answer_at(exchange.age, story)}” {verdict}"
+}

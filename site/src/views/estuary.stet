@@ -1,0 +1,70 @@
+// Near the sea, where you may visit one lake.
+import widgets/dialog
+import ../bends { Bend }
+import ../game
+import ./diary { Diary }
+
+pub view EstuaryPanel() {
+  if game.life.visited_lake is some(bend) { <Lake bend={bend}/> } else { <LakeChoice/> }
+  <button
+    class="onward"
+    class.primary={not game.life.can_visit_a_lake()}
+    id="sail"
+    on.click={await sail()}
+  >
+    "Sail out to sea"
+  </button>
+}
+
+view LakeChoice() {
+  <hgroup>
+    <p class="eyebrow">"Age {game.life.age()}"</p>
+    <h2 tabindex="-1" autofocus>"You can smell the sea."</h2>
+  </hgroup>
+  if game.life.lakes.is_empty() {
+    <p class="prompt">
+      "There are no lakes behind you. You were there for every bit of it, even the gutter."
+    </p>
+    return
+  }
+
+  <p class="prompt">
+    "Behind you, the years that you cut off lie under the mist. There’s time to walk back to just one lake, and read what it held."
+  </p>
+  <div class="choices">
+    for bend in game.life.lakes {
+      <button class="plain choice lake-choice" on.click={await visit(bend)}>
+        <span>{bend.title}</span><small>{bend.ages()}</small>
+      </button>
+    }
+  </div>
+}
+
+view Lake(bend: Bend) {
+  <hgroup>
+    <p class="eyebrow">"What the lake held · {bend.ages()}"</p>
+    <h2 tabindex="-1" autofocus>{bend.title}</h2>
+  </hgroup>
+  <Diary years={game.life.diary().filter(year => year.is_skipped)} label="The years in the lake"/>
+}
+
+pub fn visit(bend: Bend) {
+  detail = if game.life.lakes.size > 1 {
+    "The others will stay under the mist for good."
+  } else {
+    ""
+  }
+
+  if await dialog.confirm("Visit {bend.title}?", detail: detail, accept: "Walk back") {
+    game.play(:visit_lake(bend))
+  }
+}
+
+fn sail() {
+  if game.life.can_visit_a_lake() {
+    is_sure = await dialog.confirm("Leave without visiting a lake?", accept: "Leave them be")
+    if not is_sure { return }
+  }
+
+  game.play(:sail)
+}
