@@ -347,6 +347,25 @@ h1 {
   font-style: italic;
 }
 
+/* The sea */
+
+.picture.shore { animation: appear 2s }
+
+.tally { display: block; margin: 0 }
+
+.tally div {
+  display: flex;
+  justify-content: space-between;
+  gap: 1rem;
+  padding: 0.4rem 0;
+  border-top: 1px solid var(--rule);
+}
+
+.tally dd { margin: 0; font-weight: 600; white-space: nowrap }
+
+.memoir { background: var(--sheet); color: var(--ink) }
+.memoir .diary { max-height: calc(100dvh - 14rem); margin-bottom: 1rem }
+
 /* How the life stands */
 
 .standing {

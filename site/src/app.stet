@@ -3,6 +3,7 @@ import widgets/dialog
 import ./draw/chart
 import ./game
 import ./pinching
+import ./views/ending { EndingPanel, ShorePicture }
 import ./views/estuary { EstuaryPanel }
 import ./views/kitchen_picture { KitchenPicture }
 import ./views/map { RiverMap }
@@ -20,17 +21,26 @@ view Page() {
         <button class="ghost small" on.click={await start_over()}>"Start over"</button>
       }
     </header>
-    <div class="stage" class.weary={game.life.spark == 0}>
-      if game.life.stage is :in_kitchen(kitchen, bend) and not pinching.cut.running {
-        <KitchenPicture kitchen={kitchen} bend={bend}/>
-      } else {
-        <RiverMap key={game.seed else 0} chart={chart.of(game.life, pinching.squeeze.running)}/>
-      }
+    <div
+      class="stage"
+      class.weary={game.life.spark == 0 and game.life.stage is :living | :at_neck(_)}
+    >
+      <Picture/>
     </div>
     <section class="panel" aria-label="What now"><Panel/></section>
     <Standing/>
     <dialog.ConfirmDialog/>
   </main>
+}
+
+view Picture() {
+  if game.life.stage is :in_kitchen(kitchen, bend) and not pinching.cut.running {
+    <KitchenPicture kitchen={kitchen} bend={bend}/>
+  } else if game.life.stage is :at_sea {
+    <ShorePicture/>
+  } else {
+    <RiverMap key={game.seed else 0} chart={chart.of(game.life, pinching.squeeze.running)}/>
+  }
 }
 
 view Panel() {
@@ -44,7 +54,8 @@ view Panel() {
     :at_neck(bend) => <NeckPanel bend={bend}/>
     :in_kitchen(_, bend) if pinching.cut.running => <CrossingPanel bend={bend}/>
     :in_kitchen(kitchen, bend) => <VisitorsPanel kitchen={kitchen} bend={bend}/>
-    :near_sea | :at_sea => <EstuaryPanel/>
+    :near_sea => <EstuaryPanel/>
+    :at_sea => <EndingPanel/>
   }
 }
 

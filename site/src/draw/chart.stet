@@ -17,8 +17,7 @@ pub fn of(life: Life, is_squeezed: Bool) -> Chart {
   boat_age = match life.stage {
     :living => F64(life.age()) + 0.5
     :at_neck(_) | :in_kitchen(_, _) => F64(life.age())
-    :near_sea => F64(last_age) + 0.25
-    :at_sea => F64(last_age) + 0.95
+    :near_sea | :at_sea => F64(last_age) + 0.25
   }
 
   neck = if life.stage is :at_neck(bend) { some(bend) } else { none }

@@ -22,6 +22,8 @@ const scenes: List<Scene> = childhood.years
   + quiet_house.years
   + waiting.years
 
+pub const eventful_years = scenes.count(scene => scene is :eventful(_))
+
 pub fn scene_at(age: Int) -> read Scene { scenes[age - first_age] }
 
 pub fn episode_at(age: Int) -> read Episode? {

@@ -1,5 +1,6 @@
 // The choice at the neck of a bend.
 import ../bends { Bend }
+import ../epitaph
 import ../game
 import ../habits { Habit }
 import ../pinching
@@ -44,5 +45,5 @@ pub view CrossingPanel(bend: Bend) {
 pub fn autopilot_habits() -> Text {
   practice = game.life.practice()
   well_worn = Habit.all.filter(habit => habits.is_well_worn(practice, habit))
-  well_worn.map(habit => habit.label.lower_ascii()).join(" and ")
+  epitaph.listed(well_worn.map(habit => habit.label.lower_ascii()))
 }

@@ -1,0 +1,54 @@
+import test_tabs { css, wait }
+import ../bends { Bend }
+import ../draw/curve { at }
+import ../draw/shore
+import ../life { Move }
+import ../lives { moves_until }
+import ../tabs { color_on, open_after, text_of }
+
+with test_tabs
+
+const wren_pink = (0xc4, 0x53, 0x6a)
+const otto_green = (0x3f, 0x8a, 0x6a)
+const sand = (0xec, 0xd3, 0xa0)
+
+test "a life with no skips is seen off by the people from before it wore you out" {
+  tab = open_after(moves_until(75, :toil, []))
+  tab.click("Sail out to sea")
+  expect text_of(tab, "h2") == "Was just finishing something. Present throughout."
+  expect text_of(tab, "#company").starts_with("Wren and Otto have come down to the shore")
+  expect text_of(tab, ".tally dd") == "24 of 24 | 42 | 0 | 0 | 0"
+  wait(200ms)
+  coat = at(10.0, -66.0)
+  expect color_on(tab, "#shore", shore.standing_place(0) + coat) == wren_pink
+  expect color_on(tab, "#shore", shore.standing_place(1) + coat) == otto_green
+  expect color_on(tab, "#shore", shore.standing_place(2) + coat) == sand
+}
+
+test "someone who skips everything and admits it sails alone" {
+  tab = open_after(moves_until(75, :roam, Bend.all))
+  tab.click("Sail out to sea")
+  tab.click("Leave them be")
+  expect text_of(tab, "h2") == "Has only stepped out. Is said to have had a lovely time."
+  expect text_of(tab, "#company").starts_with("The beach is empty.")
+  expect text_of(tab, "#ledger") == "12 lived + 63 skipped = age 75"
+  expect text_of(tab, ".tally dd") == "3 of 24 | 0 | 0 | 0 | 21"
+}
+
+test "the tally counts each kind of reply, and a visited lake doesn't count as lived" {
+  // With this seed, only the first of the three visitors was there.
+  bluffs = [1, 2, 3].flat_map(_ => [Move.open_door, Move.reply(:bluff(:roam))])
+  before = moves_until(20, :toil, []) + [:pinch]
+  after = moves_until(75, :toil, [:first_job, :waiting])[before.size + bluffs.size..]
+  tab = open_after(before + bluffs + after + [:visit_lake(:first_job), :sail], seed: 0)
+  expect text_of(tab, ".tally dd") == "18 of 24 | 30 | 2 | 1 | 3"
+  tab.click("Read what you remember")
+  ages = tab.texts(css(".diary strong"))
+  expect ages == List.filled_by(55, i => "Age {9 + i}")
+}
+
+test "living again starts from nothing" {
+  tab = open_after(moves_until(75, :toil, []) + [:sail])
+  tab.click("Live again")
+  expect text_of(tab, "h2") == "Age 9" and text_of(tab, ".habits .times") == "0 | 0 | 0 | 0"
+}
