@@ -142,6 +142,8 @@ h1 {
 
 .worn-out { color: #96391f }
 
+.onward:not(.primary) { background: var(--page) }
+
 .onward {
   min-height: 2.9rem;
   font-size: 1rem;
@@ -304,24 +306,24 @@ h1 {
 /* The lakes */
 
 .lake {
-  border: 2px dashed rgb(44 100 121 / 0.55);
   border-radius: 50%;
   background: none;
   cursor: pointer;
 }
 
 .lake:hover {
-  border-style: solid;
   background: rgb(255 255 255 / 0.3);
+  box-shadow: 0 0 0 2px white;
 }
 
 .diary {
   display: grid;
   gap: 0.9rem;
   max-height: max(20rem, 100dvh - 18.5rem);
-  padding: 0.8rem 0.5rem 0.8rem 0;
+  padding: 0.8rem 0.5rem 2.5rem 0;
   overflow-y: auto;
-  border-block: 1px solid var(--rule);
+  border-top: 1px solid var(--rule);
+  mask-image: linear-gradient(to top, transparent, black 3rem);
   list-style: none;
   animation: appear 1s;
 }
@@ -451,7 +453,13 @@ h1 {
   }
 
   h1 { font-size: 1.3rem }
-  .panel { grid-area: auto; padding: 1rem }
+  .panel { grid-area: auto; gap: 0.55rem; padding: 0.85rem }
+  .panel h2 { font-size: 1.4rem }
+  .prompt { font-size: 1.08rem }
+  .last-year { min-height: 4rem }
+  .last-year p { font-size: 0.95rem }
+  .last-year ~ .prompt[aria-live] { min-height: 4.4rem }
+  .choice { min-height: 2.8rem }
   .standing { padding: 0.4rem }
 }
 

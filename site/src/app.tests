@@ -1,4 +1,4 @@
-import test_tabs { css, open_tab, role }
+import test_tabs { css, open_tab, role, wait }
 import ./lives { moves_until }
 import ./tabs { choose, open_after, text_of }
 
@@ -24,7 +24,9 @@ test "childhood gives you your first habits and friends, and brings you to a ben
 test "a dull year costs a spark, and an eventful one doesn't" {
   tab = open_after(moves_until(13, :toil, []))
   expect text_of(tab, "#spark") == "Spark: 11 of 12"
+  expect text_of(tab, "#stakes") == "Whatever you do, this year costs a spark."
   choose(tab, "please")
+  expect text_of(tab, "#stakes").ends_with("wins a heart from Wren.")
   expect text_of(tab, "#spark") == "Spark: 10 of 12"
   choose(tab, "please")
   expect text_of(tab, "#spark") == "Spark: 10 of 12" and tab.count(css(".sparks .spent")) == 2
@@ -88,4 +90,16 @@ test "the game goes on when the browser has no room to save it" {
   tab.click("Set off")
   choose(tab, "roam")
   expect text_of(tab, "h2") == "Age 10"
+}
+
+test "every screen fits a phone" {
+  kitchen = moves_until(35, :toil, []) + [:pinch, :look(:left_photo), :look(:tin), :open_door]
+  lake = moves_until(75, :toil, [:commute]) + [:visit_lake(:commute)]
+  for moves in [moves_until(14, :toil, []), kitchen, lake, lake + [:sail]] {
+    tab = open_after(moves)
+    tab.resize(360, 740)
+    wait(100ms)
+    expect not tab.overflows_horizontally(css("html"))
+    tab.close()
+  }
 }

@@ -20,5 +20,6 @@ pub action cut() {
 
   if game.life.stage is not :at_neck(_) { return }
   game.play(:pinch)
+  Window.scroll_into_view("river")
   await sleep(crossing_time)
 }

@@ -117,4 +117,6 @@ fn beyond_the_bends(age: F64) -> Point {
   curve.along(headwater, progress(age, F64(first_age), F64(Bend.school.from)))
 }
 
-pub fn year_mark(age: Int) -> Point { position(F64(age) + 0.5, []) }
+const year_marks = List.filled_by(last_age - first_age, i => position(F64(first_age + i) + 0.5, []))
+
+pub fn year_mark(age: Int) -> Point { year_marks[age - first_age] }

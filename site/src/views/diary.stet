@@ -11,7 +11,10 @@ pub view Diary(years: List<Year>, label: Str) {
     for year in years key year.age {
       <li class.dull={script.episode_at(year.age) is none}>
         <header><strong>"Age {year.age}"</strong><HabitTag habit={year.habit}/></header>
-        <p>{game.cast.fill_in(entry(year))}</p>
+        <p>
+          "{game.cast.fill_in(script.prompt_at(year.age))} "
+          <Deed age={year.age} habit={year.habit}/>
+        </p>
         if game.life.exchanges.first_where(exchange => exchange.age == year.age) is some(exchange) {
           <p class="you-said">{looking_back(exchange, year.habit)}</p>
         }
@@ -20,8 +23,10 @@ pub view Diary(years: List<Year>, label: Str) {
   </ol>
 }
 
-fn entry(year: Year) -> Text {
-  "{script.prompt_at(year.age)} {script.outcome_at(year.age, year.habit)}"
+// What you did in a year, and what came of it.
+pub view Deed(age: Int, habit: Habit) {
+  if script.episode_at(age) is not none { <b>"{script.choice_at(age, habit)}. "</b> }
+  {game.cast.fill_in(script.outcome_at(age, habit))}
 }
 
 fn looking_back(exchange: Exchange, truth: Habit) -> Text {

@@ -4,6 +4,7 @@ import ../game
 import ../habits { Habit }
 import ../kitchen { Exchange, Kitchen, Question }
 import ../story/script
+import ./diary { Deed }
 import ./hearts { Hearts }
 import ./neck { autopilot_habits }
 
@@ -24,7 +25,7 @@ pub view VisitorsPanel(kitchen: Kitchen, bend: Bend) {
   <button
     class="primary onward"
     id="onward"
-    autofocus
+    autofocus={not kitchen.exchanges.is_empty()}
     on.click={game.play(if left > 0 { :open_door } else { :leave_kitchen })}
   >
     if left > 0 { "Answer the door ({left} waiting)" } else { "Back to the river" }
@@ -34,7 +35,7 @@ pub view VisitorsPanel(kitchen: Kitchen, bend: Bend) {
 view Arrival(bend: Bend) {
   <hgroup>
     <p class="eyebrow">"{bend.length()} years later"</p>
-    <h2>"You are {bend.to}, and in a kitchen."</h2>
+    <h2 tabindex="-1" autofocus>"You are {bend.to}, and in a kitchen."</h2>
   </hgroup>
   <p class="prompt">
     "The kettle is on. Someone with your face has been living here, and getting by on {autopilot_habits()}."
@@ -91,7 +92,7 @@ view Reaction(exchange: Exchange) {
       "{@name}, {exchange.asker.role} " <Hearts count={game.life.fondness(exchange.asker)}/>
     </p>
     if exchange.truth is some(habit) {
-      <p class="truth">{game.cast.fill_in(script.outcome_at(exchange.age, habit))}</p>
+      <p class="truth"><Deed age={exchange.age} habit={habit}/></p>
     }
   </div>
 }

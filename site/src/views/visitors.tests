@@ -32,7 +32,8 @@ test "someone in the photograph catches a false story, and tells you the true on
   expect text_of(tab, ".hints small").contains("Otto")
   tell(tab, "“My savings, for the pie shop.”")
   expect text_of(tab, "h2") == "Otto knows better."
-  expect text_of(tab, ".truth").ends_with("You promise him all your Saturdays.")
+  expect text_of(tab, ".truth")
+    == "Check his figures. The pie shop could work, if someone worked. You promise him all your Saturdays."
   expect text_of(tab, ".people .hearts") == "♥♥♥♡♡ | ♥♡♡♡♡ | ♥♥♡♡♡ | ♥♥♡♡♡"
 }
 

@@ -19,5 +19,5 @@ pub view WelcomePanel() {
     </li>
   </ol>
   <p>"Try to reach the sea with someone there to wave you off."</p>
-  <button class="primary onward" autofocus on.click={game.set_off()}>"Set off"</button>
+  <button class="primary onward" on.click={game.set_off()}>"Set off"</button>
 }

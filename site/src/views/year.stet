@@ -2,12 +2,14 @@
 import ../bends
 import ../game
 import ../habits { Habit }
+import ../life { most_fondness }
 import ../story/script
 import ./habit_tag { HabitTag }
 
 pub view YearPanel() {
   live age = game.life.age()
   live is_dull = script.episode_at(@age) is none
+  live first_choice = Habit.all.first_where(habit => game.life.can_choose(habit))
   live place = bends.holding(@age)?.title else "Childhood"
 
   // You can click through dull years as fast as you like, but the run stops when something happens.
@@ -29,7 +31,7 @@ pub view YearPanel() {
       <button
         class="plain choice"
         data-habit={habit.name}
-        autofocus={habit == :please}
+        autofocus={habit == @first_choice}
         disabled={not game.life.can_choose(habit)}
         on.click={choose(habit, event)}
       >
@@ -38,11 +40,18 @@ pub view YearPanel() {
       </button>
     }
   </div>
+  <p class="note" id="stakes" class.worn-out={game.life.spark == 0}>{stakes(@age)}</p>
+}
+
+fn stakes(age: Int) -> Text {
   if game.life.spark == 0 {
-    <p class="note worn-out">
-      "You have no spark left. You can only do what you usually do, and nobody grows fonder of you for it. A skip would wake you up."
-    </p>
+    return "You have no spark left. You can only do what you usually do, and it wins no hearts."
   }
+
+  person = script.episode_at(age)?.subject else return "Whatever you do, this year costs a spark."
+  name = game.cast.name(person)
+  if game.life.fondness(person) == most_fondness { return "{name} couldn’t be fonder of you." }
+  "Whatever you do, being here for this wins a heart from {name}."
 }
 
 // What came of the year before this one, if you were there for it.
