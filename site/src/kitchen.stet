@@ -83,6 +83,10 @@ fn hide_keepsakes(years: [Year], seed: Seed) -> List<Year> {
 }
 
 pub fn Kitchen.snapshots(self) -> List<Snapshot> {
+  claim every snapshot in result {
+    any year in @years { snapshot.age == year.age }
+  }
+
   @visits.map(visit => Snapshot {
     age: visit.year.age,
     backdrop: script.mystery_at(visit.year.age).photo(visit.year.habit).backdrop,
@@ -105,7 +109,14 @@ pub fn Kitchen.look(edit self, spot: Spot) -> Bool {
 // What you've found so far, in the order that you found it.
 pub fn Kitchen.hints(self) -> List<Hint> {
   claim every hint in result {
-    any year in @years { hint == hint_from(year, hint.spot) }
+    any year in @years {
+      hint.age == year.age
+        and (if hint.spot.is_photo {
+          hint.text == script.caption_of(year)
+        } else {
+          hint.text == script.keepsake_of(year)
+        })
+    }
   }
 
   var hints = List<Hint>()

@@ -47,8 +47,8 @@ pub type Life {
   // You can only visit a lake that you cut off, and only near the sea.
   claim if @visited_lake is some(bend) { @lakes.has(bend) and @stage is :near_sea | :at_sea }
   claim if @stage is :near_sea | :at_sea { @past.age() >= last_age }
-  // You reach a bend with a habit for the autopilot to use.
   claim if @stage is :at_neck(bend) { @past.age() == bend.from }
+  // The first year is always lived, so the autopilot always has a habit to use.
   claim if @past.years.is_empty() { @stage is :living } else { not @past.years[0].is_skipped }
 
 pub fn Life.new(seed: Seed) -> Life { Life { seed } }

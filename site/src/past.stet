@@ -14,7 +14,7 @@ pub type Past { pub readonly years: List<Year> = [] }
   // A skipped year uses a habit that you had shown in a year that you lived before it.
   claim every i, year in @years {
     if year.is_skipped {
-      any j in 0..i { shows(@years[j], year.habit) }
+      any j in 0..i { not @years[j].is_skipped and @years[j].habit == year.habit }
     }
   }
 
@@ -33,7 +33,7 @@ pub fn Past.age(self) -> Int { first_age + @years.size }
 
 pub fn Past.ledger(self) -> Ledger {
   claim result.lived + result.skipped == result.age
-  claim result.age == @age()
+  claim result.age == first_age + @years.size
   claim result.skipped == @years.count(year => year.is_skipped)
 
   Ledger {
@@ -44,6 +44,10 @@ pub fn Past.ledger(self) -> Ledger {
 }
 
 pub fn Past.practice(self) -> Practice {
+  claim every habit: Habit {
+    result.at(habit) == @years.count(year => year.habit == habit and not year.is_skipped)
+  }
+
   Practice {
     please: @years.count(year => shows(year, :please)),
     toil: @years.count(year => shows(year, :toil)),
