@@ -1,4 +1,5 @@
-import test_tabs { css, open_tab, role, wait }
+import test_tabs { BrowserTab, css, open_tab, role, wait }
+import ./bends { Bend }
 import ./lives { moves_until }
 import ./tabs { choose, open_after, text_of }
 
@@ -100,6 +101,49 @@ test "every screen fits a phone" {
     tab.resize(360, 740)
     wait(100ms)
     expect not tab.overflows_horizontally(css("html"))
+    tab.close()
+  }
+}
+
+test "a whole life can be played from the first screen to the sea, skipping every other bend" {
+  set_time_limit(120s)
+  tab = open_tab("/")
+  tab.set_frame_rate(2)
+  tab.click("Set off")
+  for _ in 0..3 { choose(tab, "bristle") }
+  for bend in Bend.all {
+    if Int(bend) % 2 == 0 { skip_and_bluff(tab) } else { go_round(tab, bend.length()) }
+  }
+
+  expect text_of(tab, "#ledger") == "39 lived + 36 skipped = age 75"
+  tab.click("Visit Waiting Rooms")
+  tab.click("Walk back")
+  expect tab.count(css(".diary li")) == 11 and tab.count(css(".you-said")) == 3
+  tab.click("Sail out to sea")
+  expect text_of(tab, "h2") == "Would like that noted. Present on and off."
+}
+
+fn skip_and_bluff(tab: BrowserTab) {
+  tab.click(css("#pinch"))
+  wait(3s)
+  for _ in 0..3 {
+    tab.click(css("#onward"))
+    tab.click(css(".answer:first-child"))
+  }
+
+  tab.click("Back to the river")
+}
+
+fn go_round(tab: BrowserTab, years: Int) {
+  tab.click(css("#go-round"))
+  for _ in 0..years { choose(tab, "bristle") }
+}
+
+test "clicking about at random breaks nothing" {
+  set_time_limit(120s)
+  for age in [12, 64, 75] {
+    tab = open_after(moves_until(age, :please, [:baby]) + [:pinch])
+    tab.run_random_steps(40)
     tab.close()
   }
 }

@@ -1,6 +1,7 @@
-import test_tabs { css, wait }
+import test_tabs { BrowserTab, css, wait }
+import ../draw/curve { at }
 import ../lives { moves_until }
-import ../tabs { open_after, text_of }
+import ../tabs { color_on, open_after, text_of }
 
 with test_tabs
 
@@ -37,4 +38,42 @@ test "only three places can be searched, even after a reload" {
   tab.reload()
   expect text_of(tab, ".hints small") == "The biscuit tin | The drawer | Your coat pocket"
   expect tab.is_disabled("Under the sink") and tab.is_enabled("The left photograph")
+}
+
+const otto_green = (0x3f, 0x8a, 0x6a)
+
+// The color of a grown figure's coat, at a place in the left photograph, which hangs straight here.
+fn coat_in_left_photo(tab: BrowserTab, x: F64) -> Text {
+  (red, green, _) = color_on(tab, "#kitchen", at(x, 114.0))
+  if green > red + 30 { "green" } else if red > green + 60 { "pink" } else { "other" }
+}
+
+test "a photograph draws the people that its note names, and the doorway draws whoever asks" {
+  // With this seed, Wren was there when you made your promise to Otto.
+  tab = open_after(moves_until(20, :toil, []) + [:pinch, :look(:left_photo), :open_door], seed: 2)
+  wait(2s)
+  expect text_of(tab, ".hints small") == "Aged 21, with Otto and Wren. On the back:"
+  expect coat_in_left_photo(tab, 305.0) == "green" and coat_in_left_photo(tab, 351.0) == "pink"
+  tab.click("Admit that you don’t remember")
+  tab.click(css("#onward"))
+  wait(200ms)
+  expect text_of(tab, "h2") == "Otto asks"
+  expect color_on(tab, "#kitchen", at(126.0, 420.0)) == otto_green
+}
+
+test "whatever you search, you find something that the other you left in those years" {
+  left_behind = [
+    "Your bank book, with the whole balance circled, and “O.” beside it.",
+    "The mouthpiece of a trombone, in an envelope marked “YOURS, I BELIEVE.”",
+    "A tube of sting cream, with a ribbon on it: “For better, for worse.”",
+    "An induction booklet, on which you’ve doodled an island.",
+    "A requisition for toner, on which you’ve doodled an island.",
+    "A sofa catalog, on which you’ve doodled an island.",
+    "A list of towels, on which you’ve doodled an island.",
+  ]
+
+  tab = open_after(moves_until(20, :roam, []) + [:pinch])
+  for place in ["The top of the fridge", "Under the sink", "The drawer"] { tab.click(place) }
+  found = tab.texts(css(".hints p"))
+  expect Set.of(found).size == 3 and found.all(text => left_behind.has(text))
 }
