@@ -22,6 +22,33 @@ test "childhood gives you your first habits and friends, and brings you to a ben
   expect text_of(tab, ".hearts") == "♥♥♡♡♡ | ♥♥♡♡♡ | ♥♡♡♡♡"
 }
 
+// How much of its bar each of these pieces fills, in hundredths.
+fn shares(tab: BrowserTab, bar: Str) -> List<Int> {
+  whole = tab.bounding_boxes(css(bar))[0].width
+  tab.bounding_boxes(css("{bar} i"))
+    .map(box => (100.0 * box.width / whole).round().to_int_clamped())
+}
+
+test "the bars are as long as the figures beside them" {
+  tab = open_after(
+    moves_until(21, :toil, [:school])
+      + [:choose(:please), :choose(:roam), :choose(:roam), :choose(:bristle)]
+  )
+  tab.set_reduced_motion(true)
+  wait(1s)
+  expect text_of(tab, "#ledger") == "17 lived + 8 skipped = age 25"
+  expect shares(tab, "#ledger + .bar") == [23, 11]
+  expect text_of(tab, ".habits .times") == "1 | 4 | 2 | 1"
+  expect shares(tab, ".habits .bar") == [25, 100, 50, 25]
+}
+
+test "going round a bend costs the spark that the page said it would" {
+  tab = open_after(moves_until(20, :bristle, []))
+  expect text_of(tab, "#go-round small").ends_with("cost 4 spark, and you have 7.")
+  go_round(tab, 7)
+  expect text_of(tab, "#spark") == "Spark: 3 of 12"
+}
+
 test "a dull year costs a spark, and an eventful one doesn't" {
   tab = open_after(moves_until(13, :toil, []))
   expect text_of(tab, "#spark") == "Spark: 11 of 12"
@@ -143,6 +170,7 @@ test "clicking about at random breaks nothing" {
   set_time_limit(120s)
   for age in [12, 64, 75] {
     tab = open_after(moves_until(age, :please, [:baby]) + [:pinch])
+    tab.set_frame_rate(2)
     tab.run_random_steps(40)
     tab.close()
   }

@@ -55,3 +55,16 @@ test "a visitor has to be let in, and gets only one reply" {
   expect kitchen.reply(:own_up) is not none and kitchen.reply(:own_up) is none
   expect kitchen.visitors_left() == 2
 }
+
+test "all four answers are offered, and their order gives nothing away" {
+  var firsts = Set<Habit>()
+  for seed in 0..40 {
+    var kitchen = kitchen_after(:school, :toil, Seed(seed))
+    expect kitchen.open_door()
+    answers = kitchen.question()?.answers else panic("someone is waiting")
+    expect answers.size == 4 and Set.of(answers).size == 4
+    firsts.add(answers[0])
+  }
+
+  expect firsts.size == 4
+}

@@ -68,12 +68,13 @@ fn every_move() -> List<Move> {
     + [:go_round, :pinch, :open_door, :reply(:own_up), :leave_kitchen]
 }
 
-test "however you play, you're never stuck short of the sea" (seed: Seed) {
+test "however you play, hearts and spark stay in range, and you reach the sea" (seed: Seed) {
   var life = Life(seed), turn = 0
   while life.stage is not :near_sea {
     allowed = every_move().filter(move => is_allowed(life, move))
     expect not allowed.is_empty()
     expect life.make(allowed[dice.roll(seed, :habit, turn) % allowed.size])
+    expect Person.all.all(person => 0 <= life.fondness(person) <= 5) and 0 <= life.spark <= 12
     turn += 1
   }
 

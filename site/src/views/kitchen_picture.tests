@@ -1,5 +1,6 @@
 import test_tabs { BrowserTab, css, wait }
 import ../draw/curve { at }
+import ../habits { Habit }
 import ../lives { moves_until }
 import ../tabs { color_on, open_after, text_of }
 
@@ -76,4 +77,15 @@ test "whatever you search, you find something that the other you left in those y
   for place in ["The top of the fridge", "Under the sink", "The drawer"] { tab.click(place) }
   found = tab.texts(css(".hints p"))
   expect Set.of(found).size == 3 and found.all(text => left_behind.has(text))
+}
+
+// Pike is photographed in his garden if you burned his lawn, and at night if it was his shed.
+test "a photograph's scenery follows what the other you did" {
+  for (habit, is_night) in [(Habit.toil, false), (Habit.bristle, true)] {
+    tab = open_after(moves_until(20, habit, []) + [:pinch])
+    wait(2s)
+    (_, green, _) = color_on(tab, "#kitchen", at(526.0, 36.0))
+    expect (green < 128) == is_night
+    tab.close()
+  }
 }
