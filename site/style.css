@@ -262,7 +262,7 @@ h1 {
 
 .hints {
   display: grid;
-  grid-template-columns: repeat(auto-fill, minmax(14.5rem, 1fr));
+  grid-template-columns: repeat(auto-fill, minmax(15.5rem, 1fr));
   gap: 0.5rem;
   margin: 0;
   padding: 0;

@@ -1,5 +1,6 @@
 // The page: a picture, a panel with whatever there is to decide, and how the life stands.
 import widgets/dialog
+import widgets/tooltips
 import ./draw/chart
 import ./game
 import ./pinching
@@ -30,6 +31,7 @@ view Page() {
     <section class="panel" aria-label="What now"><Panel/></section>
     <Standing/>
     <dialog.ConfirmDialog/>
+    <tooltips.Tooltips/>
   </main>
 }
 

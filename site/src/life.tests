@@ -45,7 +45,7 @@ test "you can't leave a kitchen until everyone has had a reply" {
 
 test "a skipped wedding stays a secret until you leave the kitchen" {
   var life = life_at(20, :bristle, [])
-  expect life.make(:pinch) and life.cast().name(:spouse) == "someone"
+  expect life.make(:pinch) and life.cast().name(:spouse) == "Someone"
   expect life_at(27, :bristle, [:first_job]).cast().name(:spouse) == "Marit"
 }
 

@@ -28,7 +28,7 @@ pub fn Cast.name(self, person: Person) -> Text {
     :wren => "Wren"
     :otto => "Otto"
     :pike => "Pike"
-    :spouse => if @match_made is some(habit) { suitors.at(habit) } else { "someone" }
+    :spouse => if @match_made is some(habit) { suitors.at(habit) } else { "Someone" }
     :nell => "Nell"
   }
 }

@@ -11,10 +11,7 @@ pub view Diary(years: List<Year>, label: Str) {
     for year in years key year.age {
       <li class.dull={script.episode_at(year.age) is none}>
         <header><strong>"Age {year.age}"</strong><HabitTag habit={year.habit}/></header>
-        <p>
-          "{game.cast.fill_in(script.prompt_at(year.age))} "
-          <Deed age={year.age} habit={year.habit}/>
-        </p>
+        <p><Account age={year.age} habit={year.habit}/></p>
         if game.life.exchanges.first_where(exchange => exchange.age == year.age) is some(exchange) {
           <p class="you-said">{looking_back(exchange, year.habit)}</p>
         }
@@ -23,8 +20,9 @@ pub view Diary(years: List<Year>, label: Str) {
   </ol>
 }
 
-// What you did in a year, and what came of it.
-pub view Deed(age: Int, habit: Habit) {
+// What a year brought, what you did, and what came of it.
+pub view Account(age: Int, habit: Habit) {
+  "{game.cast.fill_in(script.prompt_at(age))} "
   if script.episode_at(age) is not none { <b>"{script.choice_at(age, habit)}. "</b> }
   {game.cast.fill_in(script.outcome_at(age, habit))}
 }

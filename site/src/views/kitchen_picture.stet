@@ -38,7 +38,7 @@ pub view KitchenPicture(kitchen: Kitchen, bend: Bend) {
           class="plain spot"
           class.seen={kitchen.seen.has(spot)}
           aria-label={spot.label}
-          title={spot.label}
+          data-tip={spot.label}
           disabled={not kitchen.can_look(spot)}
           on.click={game.play(:look(spot))}
         ></button>

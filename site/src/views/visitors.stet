@@ -4,7 +4,7 @@ import ../game
 import ../habits { Habit }
 import ../kitchen { Exchange, Kitchen, Question }
 import ../story/script
-import ./diary { Deed }
+import ./diary { Account }
 import ./hearts { Hearts }
 import ./neck { autopilot_habits }
 
@@ -92,7 +92,7 @@ view Reaction(exchange: Exchange) {
       "{@name}, {exchange.asker.role} " <Hearts count={game.life.fondness(exchange.asker)}/>
     </p>
     if exchange.truth is some(habit) {
-      <p class="truth"><Deed age={exchange.age} habit={habit}/></p>
+      <p class="truth"><Account age={exchange.age} habit={habit}/></p>
     }
   </div>
 }

@@ -33,7 +33,7 @@ test "someone in the photograph catches a false story, and tells you the true on
   tell(tab, "“My savings, for the pie shop.”")
   expect text_of(tab, "h2") == "Otto knows better."
   expect text_of(tab, ".truth")
-    == "Check his figures. The pie shop could work, if someone worked. You promise him all your Saturdays."
+    == "Otto has two ideas for a business, and nobody else to tell. Check his figures. The pie shop could work, if someone worked. You promise him all your Saturdays."
   expect text_of(tab, ".people .hearts") == "♥♥♥♡♡ | ♥♡♡♡♡ | ♥♥♡♡♡ | ♥♥♡♡♡"
 }
 
