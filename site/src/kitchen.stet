@@ -57,6 +57,8 @@ pub type Kitchen {
   }
 
 pub fn Kitchen.new(years: [Year], seed: Seed) -> Kitchen {
+  claim result.is_made_from(years)
+
   var visits = List<Visit>()
   for year in years {
     if script.episode_at(year.age) is some(episode) {
@@ -66,6 +68,8 @@ pub fn Kitchen.new(years: [Year], seed: Seed) -> Kitchen {
 
   Kitchen { seed, years, visits, hidden: hide_keepsakes(years, seed) }
 }
+
+pub spec fn Kitchen.is_made_from(self, years: [Year]) -> Bool { @years == years }
 
 // The kitchen's years are the latest ones of `past`, and were all skipped.
 pub spec fn Kitchen.follows(self, past: [Year]) -> Bool {
