@@ -166,12 +166,23 @@ fn go_round(tab: BrowserTab, years: Int) {
   for _ in 0..years { choose(tab, "bristle") }
 }
 
-test "clicking about at random breaks nothing" {
+fn click_about_at(age: Int) {
+  tab = open_after(moves_until(age, :please, [:baby]) + [:pinch])
+  tab.set_frame_rate(2)
+  tab.run_random_steps(40)
+}
+
+test "random clicks in the first kitchen break nothing" {
   set_time_limit(120s)
-  for age in [12, 64, 75] {
-    tab = open_after(moves_until(age, :please, [:baby]) + [:pinch])
-    tab.set_frame_rate(2)
-    tab.run_random_steps(40)
-    tab.close()
-  }
+  click_about_at(12)
+}
+
+test "random clicks in the last kitchen break nothing" {
+  set_time_limit(120s)
+  click_about_at(64)
+}
+
+test "random clicks near the sea break nothing" {
+  set_time_limit(120s)
+  click_about_at(75)
 }
