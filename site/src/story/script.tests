@@ -49,3 +49,21 @@ test "a dull year leaves a relic that's marked by its habit" {
   year = Year { age: 12, habit: :roam, is_skipped: true }
   expect keepsake_of(year) == "A maths exercise book, on which you’ve doodled an island."
 }
+
+test "each habit meets a dull year in its own way, and leaves its own mark" {
+  expect Habit.all.map(habit => Text(choice_at(12, habit)))
+    == ["Smile through it", "Get on with it", "Stare out of the window", "Complain"]
+  expect Habit.all.map(habit => Text(outcome_at(12, habit))) == [
+    "You apologize to a door.",
+    "You develop a system.",
+    "Somebody has been saying your name since March.",
+    "You turn out to be right, which helps nobody.",
+  ]
+
+  expect Habit.all.map(habit => keepsake_of(Year { age: 37, habit, is_skipped: true })) == [
+    "A railway timetable, on which you’ve written “Happy to!” twice.",
+    "A railway timetable, which you’ve dated, indexed and filed.",
+    "A railway timetable, on which you’ve doodled an island.",
+    "A railway timetable, which you’ve corrected in furious red ink.",
+  ]
+}
