@@ -6,7 +6,7 @@ import ./bluff { Reply }
 import ./dice { Seed }
 import ./habits { Habit, Practice }
 import ./kitchen { Exchange, Kitchen, Spot }
-import ./past { Ledger, Past, Year }
+import ./past { Ledger, Past, Year, first_age }
 import ./people { Cast, Person }
 import ./story/script
 
@@ -42,11 +42,22 @@ pub type Life {
   pub readonly visited_lake: Bend? = none,
   pub readonly exchanges: List<Exchange> = [],
 }
-  // A kitchen's hints come from this life's own past, and from the stretch that was just skipped.
+  // A kitchen's hints come from this life's own past, and from the bend that was just skipped.
   claim if @stage is :in_kitchen(kitchen, _) { kitchen.follows(@past.years) }
+  claim if @stage is :in_kitchen(kitchen, bend) {
+    @past.age() == bend.to and kitchen.is_made_from(@past.years[bend.from - first_age..])
+  }
   // You can only visit a lake that you cut off, and only near the sea.
   claim if @visited_lake is some(bend) { @lakes.has(bend) and @stage is :near_sea | :at_sea }
-  claim if @stage is :near_sea | :at_sea { @past.age() >= last_age }
+  // The lakes are just the bends whose years were skipped. Each is behind you, and is listed once.
+  claim every year in @past.years {
+    year.is_skipped == any bend in @lakes { bend.from <= year.age < bend.to }
+  }
+  claim every bend in @lakes { bend.to <= @past.age() }
+  claim every i in 1..@lakes.size { @lakes[i - 1].to <= @lakes[i].from }
+  // The sea comes at the last age, and you live no year beyond it.
+  claim if @stage is :near_sea | :at_sea { @past.age() == last_age }
+  claim if @stage is :living { @past.age() < last_age }
   claim if @stage is :at_neck(bend) { @past.age() == bend.from }
   // The first year is always lived, so the autopilot always has a habit to use.
   claim if @past.years.is_empty() { @stage is :living } else { not @past.years[0].is_skipped }
@@ -62,6 +73,9 @@ pub fn replay(seed: Seed, moves: [Move]) -> Life {
 
 // Returns false if the move isn't allowed now.
 pub fn Life.make(edit self, move: Move) -> Bool {
+  // A move that's refused changes nothing, so a save that holds one replays as if it didn't.
+  claim result or identical(self, old self)
+
   // Once you've visited a lake, no move takes you to another.
   claim if old @visited_lake is not none { @visited_lake == old @visited_lake }
 
@@ -73,6 +87,26 @@ pub fn Life.make(edit self, move: Move) -> Bool {
     result
       and @past.age() == bend.to
       and @past.ledger().skipped == old @past.ledger().skipped + bend.length()
+      and @lakes == old @lakes + [bend]
+  }
+
+  // Only a pinch skips a year, and only a choice lives one.
+  claim match move {
+    :choose(habit) if result =>
+      @past.years == old @past.years + [Year { age: old @age(), habit, is_skipped: false }]
+    :pinch if result => old @stage is :at_neck(_)
+    else => @past.years == old @past.years
+  }
+
+  // No move carries you past a bend's neck. You stop there, until you pinch it or go round.
+  claim every bend: Bend {
+    if old @age() < bend.from { @age() <= bend.from }
+  }
+
+  claim every bend: Bend {
+    if result and @age() == bend.from and move is not :go_round {
+      @stage is :in_kitchen(_, _) or (@stage is :at_neck(ahead) and ahead == bend)
+    }
   }
 
   match move {
@@ -183,6 +217,14 @@ pub fn Life.practice(self) -> Practice { @past.practice() }
 pub fn Life.diary(self) -> List<Year> {
   claim every year in result {
     not year.is_skipped or (@visited_lake is some(bend) and bend.from <= year.age < bend.to)
+  }
+
+  claim every year in result { @past.years.has(year) }
+  claim every year in @past.years { year.is_skipped or result.has(year) }
+
+  // A visit gives you the whole of its lake.
+  claim if @visited_lake is some(bend) {
+    every age in bend.from..bend.to { result.has(@past.years[age - first_age]) }
   }
 
   @past.years.filter(year => not year.is_skipped or @is_in_visited_lake(year))
