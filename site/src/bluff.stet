@@ -23,6 +23,7 @@ pub table Verdict | fondness: Int | reveals_truth: Bool {
 // about it half of the time.
 pub fn visit_about(year: Year, subject: Person, seed: Seed) -> Visit {
   claim result.year == year and result.witnesses.has(subject)
+  claim result.witnesses.size <= 2
 
   others = people.known_at(year.age).filter(person => person != subject)
   bystander = others.get(dice.roll(seed, :bystander, year.age) % (others.size + 1))

@@ -49,6 +49,11 @@ pub type Kitchen {
   claim every visit in @visits { @years.has(visit.year) }
   claim every year in @hidden { @years.has(year) }
   claim @seen.count(spot => not spot.is_photo) <= search_limit
+  // No two photographs are of the same year, and each has room for its people.
+  claim every later in 0..@visits.size {
+    every earlier in 0..later { @visits[earlier].year.age < @visits[later].year.age }
+  }
+  claim every visit in @visits { 1 <= visit.witnesses.size <= 2 }
   // Each visitor gets one reply, and has caught it only if they knew better.
   claim @exchanges.size + (if @is_anyone_waiting { 1 } else { 0 }) <= @visits.size
   claim every i, exchange in @exchanges {
@@ -57,10 +62,13 @@ pub type Kitchen {
   }
 
 pub fn Kitchen.new(years: [Year], seed: Seed) -> Kitchen {
+  proved require every i, year in years { year.age == years[0].age + i }
   claim result.is_made_from(years)
 
   var visits = List<Visit>()
-  for year in years {
+  for i, year in years {
+    invariant every visit in visits { visit.year.age < years[0].age + i }
+
     if script.episode_at(year.age) is some(episode) {
       visits.push(bluff.visit_about(year, episode.subject, seed))
     }
@@ -91,11 +99,28 @@ pub fn Kitchen.snapshots(self) -> List<Snapshot> {
     any year in @years { snapshot.age == year.age }
   }
 
+  // There's a photograph for each visitor, and its people are the witnesses who judge that bluff.
+  claim result.size == @visits.size
+  claim every i, snapshot in result {
+    snapshot.age == @visits[i].year.age and snapshot.witnesses == @visits[i].witnesses
+  }
+
+  claim every snapshot in result {
+    every person: Person {
+      snapshot.witnesses.has(person) == @pictures(person, snapshot.age)
+    }
+  }
+
   @visits.map(visit => Snapshot {
     age: visit.year.age,
     backdrop: script.mystery_at(visit.year.age).photo(visit.year.habit).backdrop,
     witnesses: visit.witnesses,
   })
+}
+
+// Whether `person` is in a photograph of the year in which you were `age`.
+pub spec fn Kitchen.pictures(self, person: Person, age: Int) -> Bool {
+  any visit in @visits { visit.year.age == age and visit.witnesses.has(person) }
 }
 
 pub fn Kitchen.searches_left(self) -> Int { search_limit - @seen.count(spot => not spot.is_photo) }
@@ -121,6 +146,13 @@ pub fn Kitchen.hints(self) -> List<Hint> {
           hint.text == script.keepsake_of(year)
         })
     }
+  }
+
+  // You get a hint only from where you've looked, and a caption is on the back of its own
+  // photograph.
+  claim every hint in result {
+    @seen.has(hint.spot)
+      and (if hint.spot.is_photo { hint.age == @visits[hint.spot.slot].year.age })
   }
 
   var hints = List<Hint>()
@@ -150,6 +182,12 @@ pub fn Kitchen.open_door(edit self) -> Bool {
 }
 
 pub fn Kitchen.question(self) -> Question? {
+  claim (result is not none) == @is_anyone_waiting
+  claim if result is some(question) {
+    question.asker == @visits[@exchanges.size].asker
+      and question.age == @visits[@exchanges.size].year.age
+  }
+
   if not @is_anyone_waiting { return none }
   visit = @visits[@exchanges.size]
   order = Habit.all.sorted_by(habit => {
@@ -161,6 +199,11 @@ pub fn Kitchen.question(self) -> Question? {
 
 // Returns none if nobody is waiting for a reply.
 pub fn Kitchen.reply(edit self, reply: Reply) -> Exchange? {
+  // Someone who isn't in the photograph never catches you, and never gives the truth away.
+  claim if result is some(exchange) {
+    (exchange.truth is not none) == (old self).pictures(exchange.asker, exchange.age)
+  }
+
   if not @is_anyone_waiting { return none }
   visit = @visits[@exchanges.size]
   verdict = bluff.judge(visit, reply)

@@ -109,6 +109,11 @@ pub fn Life.make(edit self, move: Move) -> Bool {
     }
   }
 
+  // Whoever is at the door takes any reply, and judges it by what happened in this life.
+  claim if move is :reply(reply) and old @is_being_asked() {
+    result and @has_answered(old self, reply)
+  }
+
   match move {
     :choose(habit) => @choose(habit)
     :go_round => @go_round()
@@ -120,6 +125,24 @@ pub fn Life.make(edit self, move: Move) -> Bool {
     :visit_lake(bend) => @visit_lake(bend)
     :sail => @sail()
   }
+}
+
+spec fn Life.is_being_asked(self) -> Bool {
+  @stage is :in_kitchen(kitchen, _) and kitchen.question() is not none
+}
+
+// You're caught just when your story isn't what happened in the year that you were asked about, and
+// whoever asked is in that year's photograph.
+spec fn Life.has_answered(self, before: Life, reply: Reply) -> Bool {
+  :in_kitchen(kitchen, _) = before.stage else return false
+  question = kitchen.question() else return false
+  exchange = @exchanges.last() else return false
+  truth = before.past.years[question.age - first_age].habit
+  is_false = reply is :bluff(story) and story != truth
+  @exchanges == before.exchanges + [exchange]
+    and (exchange.asker, exchange.age, exchange.reply) == (question.asker, question.age, reply)
+    and (exchange.verdict == :caught)
+      == (is_false and kitchen.pictures(question.asker, question.age))
 }
 
 // With no spark left, you can only do what the autopilot would.
@@ -161,6 +184,8 @@ fn Life.pinch(edit self) -> Bool {
 }
 
 fn Life.reply(edit self, reply: Reply) -> Bool {
+  claim if old @is_being_asked() { result and @has_answered(old self, reply) }
+
   answered = if edit @stage is :in_kitchen(kitchen, _) { kitchen.reply(reply) } else { none }
   exchange = answered else return false
   @change_fondness(exchange.asker, exchange.verdict.fondness)
