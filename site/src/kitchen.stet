@@ -1,5 +1,6 @@
 // The kitchen that you arrive in after a skip: its hints, and the visitors who come to the door.
 // What really happened is private to this file, and the page only gets what you've found out.
+import ./bends { Bend, last_age }
 import ./bluff { Reply, Verdict, Visit }
 import ./dice { Seed }
 import ./habits { Habit }
@@ -48,6 +49,9 @@ pub type Kitchen {
   // Every photograph, question and keepsake comes from one of the skipped years.
   claim every visit in @visits { @years.has(visit.year) }
   claim every year in @hidden { @years.has(year) }
+  // Those years are in the bends, and the story has a mystery for each that's asked about.
+  claim every year in @years { Bend.school.from <= year.age < last_age }
+  claim every visit in @visits { script.episode_at(visit.year.age) is not none }
   claim @seen.count(spot => not spot.is_photo) <= search_limit
   // No two photographs are of the same year, and each has room for its people.
   claim every later in 0..@visits.size {
@@ -63,6 +67,7 @@ pub type Kitchen {
 
 pub fn Kitchen.new(years: [Year], seed: Seed) -> Kitchen {
   proved require every i, year in years { year.age == years[0].age + i }
+  proved require every year in years { Bend.school.from <= year.age < last_age }
   claim result.is_made_from(years)
 
   var visits = List<Visit>()
@@ -95,6 +100,7 @@ fn hide_keepsakes(years: [Year], seed: Seed) -> List<Year> {
 }
 
 pub fn Kitchen.snapshots(self) -> List<Snapshot> {
+  claim never panics
   claim every snapshot in result {
     any year in @years { snapshot.age == year.age }
   }
@@ -137,6 +143,7 @@ pub fn Kitchen.look(edit self, spot: Spot) -> Bool {
 
 // What you've found so far, in the order that you found it.
 pub fn Kitchen.hints(self) -> List<Hint> {
+  claim never panics
   claim every hint in result {
     any year in @years {
       hint.age == year.age
@@ -182,6 +189,7 @@ pub fn Kitchen.open_door(edit self) -> Bool {
 }
 
 pub fn Kitchen.question(self) -> Question? {
+  claim never panics
   claim (result is not none) == @is_anyone_waiting
   claim if result is some(question) {
     question.asker == @visits[@exchanges.size].asker

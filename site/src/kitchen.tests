@@ -1,5 +1,3 @@
-import ./bends { Bend }
-
 fn kitchen_after(bend: Bend, habit: Habit, seed: Seed) -> Kitchen {
   years = List.filled_by(bend.length(), i => Year { age: bend.from + i, habit, is_skipped: true })
   Kitchen(years, seed)

@@ -59,6 +59,8 @@ pub type Life {
   claim if @stage is :near_sea | :at_sea { @past.age() == last_age }
   claim if @stage is :living { @past.age() < last_age }
   claim if @stage is :at_neck(bend) { @past.age() == bend.from }
+  claim 0 <= @spark <= full_spark
+  claim every _, fondness in @fondness_by_person { 0 <= fondness <= most_fondness }
   // The first year is always lived, so the autopilot always has a habit to use.
   claim if @past.years.is_empty() { @stage is :living } else { not @past.years[0].is_skipped }
 
@@ -66,6 +68,10 @@ pub fn Life.new(seed: Seed) -> Life { Life { seed } }
 
 // A move that isn't allowed is passed over.
 pub fn replay(seed: Seed, moves: [Move]) -> Life {
+  // No list of moves, even one that was saved by hand, can break the page's life or hang it.
+  claim never panics
+  claim terminates
+
   var life = Life(seed)
   for move in moves { _ = life.make(move) }
   life
@@ -73,6 +79,8 @@ pub fn replay(seed: Seed, moves: [Move]) -> Life {
 
 // Returns false if the move isn't allowed now.
 pub fn Life.make(edit self, move: Move) -> Bool {
+  claim never panics
+
   // A move that's refused changes nothing, so a save that holds one replays as if it didn't.
   claim result or identical(self, old self)
 

@@ -1,5 +1,5 @@
 // The whole story, by age, and the words for a dull year.
-import ../bends { Bend }
+import ../bends { Bend, last_age }
 import ../habits { Habit, PerHabit }
 import ../past { Year, first_age }
 import ../people { Person }
@@ -73,6 +73,9 @@ pub fn keepsake_of(year: Year) -> Text {
 pub fn caption_of(year: Year) -> Text { mystery_at(year.age).photo(year.habit).caption }
 
 pub fn mystery_at(age: Int) -> read Mystery {
+  require Bend.school.from <= age < last_age and episode_at(age) is not none
+  claim never panics
+
   episode = episode_at(age) else panic("a dull year has no mystery")
   episode.mystery else panic("childhood has no mysteries")
 }
