@@ -53,6 +53,12 @@ pub type Kitchen {
   claim every year in @years { Bend.school.from <= year.age < last_age }
   claim every visit in @visits { script.episode_at(visit.year.age) is not none }
   claim @seen.count(spot => not spot.is_photo) <= search_limit
+  // Each eventful year has a photograph, and no hiding place is empty while there's a year to fill
+  // it.
+  claim every year in @years {
+    script.episode_at(year.age) is none or any visit in @visits { visit.year == year }
+  }
+  claim @hidden.size == min(hiding_places, @years.size)
   // No two photographs are of the same year, and each has room for its people.
   claim every later in 0..@visits.size {
     every earlier in 0..later { @visits[earlier].year.age < @visits[later].year.age }
@@ -160,6 +166,13 @@ pub fn Kitchen.hints(self) -> List<Hint> {
   claim every hint in result {
     @seen.has(hint.spot)
       and (if hint.spot.is_photo { hint.age == @visits[hint.spot.slot].year.age })
+  }
+
+  // Wherever you've looked, you get what's there.
+  claim every spot in @seen {
+    if spot.slot < (if spot.is_photo { @visits.size } else { @hidden.size }) {
+      any hint in result { hint.spot == spot }
+    }
   }
 
   var hints = List<Hint>()
