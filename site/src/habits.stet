@@ -35,6 +35,12 @@ pub fn is_well_worn(practice: Practice, habit: Habit) -> Bool {
   times > 0 and Habit.all.count(other => practice.at(other) > times) <= 1
 }
 
+pub spec fn most_practiced(practice: Practice) -> Habit {
+  dutiful: Habit = if practice.please >= practice.toil { :please } else { :toil }
+  wayward: Habit = if practice.roam >= practice.bristle { :roam } else { :bristle }
+  if practice.at(dutiful) >= practice.at(wayward) { dutiful } else { wayward }
+}
+
 // The habit that the absent-minded you falls back on. Each well-worn habit holds one ticket for
 // every time that it was practiced, and `luck` draws a ticket.
 pub fn autopilot(practice: Practice, luck: Size) -> Habit {

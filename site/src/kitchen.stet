@@ -58,6 +58,7 @@ pub type Kitchen {
   claim every year in @years {
     script.episode_at(year.age) is none or any visit in @visits { visit.year == year }
   }
+  claim @visits.size <= @years.size
   claim @hidden.size == min(hiding_places, @years.size)
   // No two photographs are of the same year, and each has room for its people.
   claim every later in 0..@visits.size {
@@ -194,6 +195,13 @@ fn hint_from(year: Year, spot: Spot) -> Hint {
 
 // How many visitors haven't had a reply yet.
 pub fn Kitchen.visitors_left(self) -> Int { @visits.size - @exchanges.size }
+
+// Each spot can be looked at once, and each visitor takes two moves.
+pub spec fn Kitchen.moves_left(self) -> Int {
+  Spot.all.count(spot => not @seen.has(spot))
+    + 2 * (@visits.size - @exchanges.size)
+    - (if @is_anyone_waiting { 1 } else { 0 })
+}
 
 pub fn Kitchen.open_door(edit self) -> Bool {
   if @is_anyone_waiting or @visitors_left() == 0 { return false }

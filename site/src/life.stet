@@ -62,6 +62,7 @@ pub type Life {
   claim 0 <= @spark <= full_spark
   claim every _, fondness in @fondness_by_person { 0 <= fondness <= most_fondness }
   // The first year is always lived, so the autopilot always has a habit to use.
+  claim if @past.years.is_empty() { @spark == full_spark }
   claim if @past.years.is_empty() { @stage is :living } else { not @past.years[0].is_skipped }
 
 pub fn Life.new(seed: Seed) -> Life { Life { seed } }
@@ -83,6 +84,10 @@ pub fn Life.make(edit self, move: Move) -> Bool {
 
   // A move that's refused changes nothing, so a save that holds one replays as if it didn't.
   claim result or identical(self, old self)
+
+  // Every move that's taken brings the sea nearer, and one is never refused if it's due.
+  claim if result { 0 <= @distance_to_sea() < old @distance_to_sea() }
+  claim if move == old @way_onward() and old @stage is not :at_sea { result }
 
   // Once you've visited a lake, no move takes you to another.
   claim if old @visited_lake is not none { @visited_lake == old @visited_lake }
@@ -132,6 +137,29 @@ pub fn Life.make(edit self, move: Move) -> Bool {
     :leave_kitchen => @leave_kitchen()
     :visit_lake(bend) => @visit_lake(bend)
     :sail => @sail()
+  }
+}
+
+// A limit on the moves that are left. A year counts for more than all the moves of a kitchen.
+spec fn Life.distance_to_sea(self) -> Int {
+  within_year = match @stage {
+    :living | :at_sea => 0
+    :at_neck(_) => 1
+    :near_sea => if @visited_lake is none { 2 } else { 1 }
+    :in_kitchen(kitchen, _) => 3 + kitchen.moves_left()
+  }
+
+  40 * (last_age - @age()) + within_year
+}
+
+// A move that's open to you wherever you are, even with no spark.
+spec fn Life.way_onward(self) -> Move {
+  match @stage {
+    :living => :choose(habits.most_practiced(@practice()))
+    :at_neck(_) => :go_round
+    :in_kitchen(_, _) if @is_being_asked() => :reply(:own_up)
+    :in_kitchen(kitchen, _) => if kitchen.visitors_left() > 0 { :open_door } else { :leave_kitchen }
+    :near_sea | :at_sea => :sail
   }
 }
 
