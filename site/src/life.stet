@@ -92,6 +92,14 @@ pub fn Life.make(edit self, move: Move) -> Bool {
   // Once you've visited a lake, no move takes you to another.
   claim if old @visited_lake is not none { @visited_lake == old @visited_lake }
 
+  // Until then any lake is open to you near the sea, and you go only to the one that you ask for.
+  claim if move is :visit_lake(bend) {
+    result == (old @stage is :near_sea and old @visited_lake is none and @lakes.has(bend))
+      and (not result or @visited_lake == bend)
+  } else {
+    @visited_lake == old @visited_lake
+  }
+
   // No move rewrites the past.
   claim @past.years.starts_with(old @past.years)
 
@@ -127,6 +135,29 @@ pub fn Life.make(edit self, move: Move) -> Bool {
     result and @has_answered(old self, reply)
   }
 
+  // Hearts and spark go as the page says that they will.
+  claim every person: Person {
+    if result {
+      @fondness(person) == (old @fondness(person) + @hearts_won(old self, move, person)).clamp(0, 5)
+    }
+  }
+
+  claim @spark == match move {
+    :pinch if result => 12
+    :choose(_) if result and script.episode_at(old @age()) is none => max(old @spark - 1, 0)
+    else => old @spark
+  }
+
+  // Nobody thinks less of you unless they've just caught you in a false story.
+  claim every person: Person {
+    if @fondness(person) < old @fondness(person) {
+      move is :reply(:bluff(story))
+        and @exchanges.last() is some(exchange)
+        and exchange.asker == person
+        and story != @past.years[exchange.age - first_age].habit
+    }
+  }
+
   match move {
     :choose(habit) => @choose(habit)
     :go_round => @go_round()
@@ -160,6 +191,20 @@ spec fn Life.way_onward(self) -> Move {
     :in_kitchen(_, _) if @is_being_asked() => :reply(:own_up)
     :in_kitchen(kitchen, _) => if kitchen.visitors_left() > 0 { :open_door } else { :leave_kitchen }
     :near_sea | :at_sea => :sail
+  }
+}
+
+spec fn Life.hearts_won(self, before: Life, move: Move, person: Person) -> Int {
+  match move {
+    :choose(_) if before.spark > 0 and script.episode_at(before.age())?.subject == person => 1
+    :reply(:bluff(_))
+      if @exchanges.last() is some(exchange) and exchange.asker == person => if exchange.verdict
+          == :caught {
+            -2
+          } else {
+            1
+          }
+    else => 0
   }
 }
 
