@@ -233,6 +233,10 @@ pub fn Kitchen.reply(edit self, reply: Reply) -> Exchange? {
     (exchange.truth is not none) == (old self).pictures(exchange.asker, exchange.age)
   }
 
+  claim if result is some(exchange) and exchange.truth is some(habit) {
+    any year in @years { year.age == exchange.age and year.habit == habit }
+  }
+
   if not @is_anyone_waiting { return none }
   visit = @visits[@exchanges.size]
   verdict = bluff.judge(visit, reply)

@@ -130,6 +130,17 @@ pub fn Life.make(edit self, move: Move) -> Bool {
     }
   }
 
+  // With no spark left, you can only do what the autopilot would.
+  claim if move is :choose(habit) {
+    result
+      == (old @stage is :living and (old @spark > 0 or habits.is_well_worn(old @practice(), habit)))
+  }
+
+  // There's no way out of a kitchen while someone is still to be answered.
+  claim if old @stage is :in_kitchen(kitchen, _) and kitchen.visitors_left() > 0 {
+    @stage is :in_kitchen(_, _)
+  }
+
   // Whoever is at the door takes any reply, and judges it by what happened in this life.
   claim if move is :reply(reply) and old @is_being_asked() {
     result and @has_answered(old self, reply)
@@ -342,6 +353,12 @@ fn Life.is_in_visited_lake(self, year: Year) -> Bool {
 
 // If you skipped your wedding, you meet your other half once you've left that kitchen.
 pub fn Life.cast(self) -> Cast {
+  claim if @age() <= people.wedding_age or @stage is :in_kitchen(_, :first_job) {
+    result.match_made is none
+  } else {
+    result.match_made == @past.years[people.wedding_age - first_age].habit
+  }
+
   if @stage is :in_kitchen(_, bend) and bend.holds(people.wedding_age) { return Cast {} }
   Cast { match_made: @past.years.first_where(year => year.age == people.wedding_age)?.habit }
 }
