@@ -1,0 +1,93 @@
+// A save is only a seed and some moves, so a change to the dice or the rules changes the lives that
+// people have saved. These saves are written out, and what they held was recorded from the page.
+import test_tabs { BrowserTab, css, open_blank_tab }
+import ./tabs { text_of }
+
+with test_tabs
+
+fn open_save(moves: [Text]) -> BrowserTab {
+  tab = open_blank_tab()
+  tab.set_frame_rate(10)
+  tab.visit("/")
+  tab.store(:local, "life", `{"seed":20270109,"moves":[` + moves.join(",") + "]}")
+  tab.reload()
+  tab
+}
+
+// Three habits tie, so the autopilot has a real choice each year.
+const childhood: Text = `{"choose":"toil"},{"choose":"roam"},{"choose":"bristle"}`
+
+const searches: Text =
+  `"pinch",{"look":"left_photo"},{"look":"middle_photo"},{"look":"right_photo"},`
+    + `{"look":"tin"},{"look":"coat"},{"look":"fridge"}`
+
+const replies: Text = `"open_door",{"reply":{"bluff":"toil"}},"open_door",{"reply":"own_up"},`
+  + `"open_door",{"reply":{"bluff":"roam"}},"leave_kitchen"`
+
+fn to_the_sea() -> List<Text> { [childhood] + List.filled(7, "{searches},{replies}") }
+
+test "a saved kitchen has the same people, finds and answers as when it was saved" {
+  tab = open_save([childhood, searches, `"open_door"`])
+  expect tab.texts(css(".hints .photo small")) == [
+    "Aged 14, with Wren and Otto. On the back:",
+    "Aged 16, with Pike. On the back:",
+    "Aged 18, with Otto and Wren. On the back:",
+  ]
+
+  expect tab.texts(css(".hints p")) == [
+    "Wren, minus tonsils, practicing her yodel too soon.",
+    "Show day. Pike, with his empty wheelbarrow.",
+    "The leavers’ dance. That’s a chimney, not a guest.",
+    "A last school report: “I came to know this pupil rather well on the final evening.”",
+    "A library book, years overdue: Keels and Caulking for Beginners.",
+    "A scrubbing brush, with a label tied to it: “EXHIBIT A.”",
+  ]
+
+  expect tab.texts(css("h2, .answer")) == [
+    "Wren asks",
+    "“A trip to the mountains, by tandem.”",
+    "“A trip to the seaside, by tandem.”",
+    "“A trip to the seaside, in a homemade boat.”",
+    "“A trip to the mountains, in a homemade boat.”",
+  ]
+
+  // The yodel and the book about keels point here.
+  tab.click("“A trip to the mountains, in a homemade boat.”")
+  expect text_of(tab, "h2") == "Wren is touched."
+}
+
+test "a saved life has the same lake and the same ending as when it was saved" {
+  tab = open_save(to_the_sea() + [`{"visit_lake":"commute"}`])
+  expect tab.texts(css(".diary .habit-tag")) == [
+    "Digging in", "Slipping away", "Digging in", "Slipping away", "Slipping away", "Digging in",
+    "Keeping busy", "Keeping busy", "Keeping busy", "Slipping away", "Slipping away",
+  ]
+
+  expect text_of(tab, ".diary b")
+    == "Nod, while thinking of Peru. | Go and sit in his caravan. | Go where you can be useful."
+  expect tab.texts(css(".you-said")) == [
+    "You told Wren, “A dog, once she masters the violin.” It wasn’t true, and Wren still believes it.",
+    "You told Marit that you didn’t remember.",
+    "You told Marit, “We went to the Alps, and lost the luggage.” Marit knew better.",
+  ]
+
+  expect text_of(tab, ".people .hearts") == "♥♥♥♡♡ | ♡♡♡♡♡ | ♡♡♡♡♡ | ♡♡♡♡♡ | ♥♥♡♡♡"
+  tab.click("Sail out to sea")
+  expect text_of(tab, ".tally dd") == "3 of 24 | 0 | 5 | 9 | 7"
+}
+
+// Two tabs that move at the same moment can leave such moves in a save.
+test "moves that weren't allowed make no difference to a saved life" {
+  lake = `{"visit_lake":"commute"}`
+  clean = open_save(to_the_sea() + [lake])
+  expected = text_of(clean, ".panel, .standing")
+  clean.close()
+
+  in_kitchen: Text = `"pinch","go_round",{"choose":"please"},{"look":"drawer"},{"reply":"own_up"},`
+    + `"leave_kitchen",{"visit_lake":"school"},"sail"`
+  at_neck: Text = `{"choose":"please"},"open_door","leave_kitchen",{"visit_lake":"school"},"sail"`
+  bends = List.filled(7, "{at_neck},{searches},{in_kitchen},{replies}")
+  tab = open_save([childhood] + bends + [lake, `{"visit_lake":"school"}`, `"pinch"`])
+  expect text_of(tab, ".panel h2") == "The Long Commute"
+  expect text_of(tab, ".panel, .standing") == expected
+}
