@@ -10,6 +10,9 @@ with test_tabs
 
 const wren_pink = (0xc4, 0x53, 0x6a)
 const otto_green = (0x3f, 0x8a, 0x6a)
+const pike_gray = (0x8c, 0x85, 0x77)
+const spouse_blue = (0x3d, 0x74, 0xb0)
+const nell_purple = (0x86, 0x63, 0xb5)
 const sand = (0xec, 0xd3, 0xa0)
 
 test "a life with no skips is seen off by the people from before it wore you out" {
@@ -23,6 +26,23 @@ test "a life with no skips is seen off by the people from before it wore you out
   expect color_on(tab, "#shore", shore.standing_place(0) + coat) == wren_pink
   expect color_on(tab, "#shore", shore.standing_place(1) + coat) == otto_green
   expect color_on(tab, "#shore", shore.standing_place(2) + coat) == sand
+}
+
+test "someone who skips everything and tells it truly can be seen off by all five" {
+  moves = moves_until(75, :toil, Bend.all)
+    .map(move => if move is :reply(_) { Move.reply(:bluff(:toil)) } else { move })
+  tab = open_after(moves + [:sail], seed: 1)
+  expect text_of(tab, "#company").starts_with("Wren, Otto, Pike, Callum and Nell have come down")
+  wait(200ms)
+  coats = List.filled_by(5, i => color_on(tab, "#shore", shore.standing_place(i) + at(10.0, -66.0)))
+  expect coats == [wren_pink, otto_green, pike_gray, spouse_blue, nell_purple]
+}
+
+test "one person can see you off alone" {
+  tab = open_after(moves_until(75, :toil, [:school]) + [:sail])
+  expect text_of(tab, "#company").starts_with("Callum has come down to the shore, and waves")
+  wait(200ms)
+  expect color_on(tab, "#shore", shore.standing_place(0) + at(10.0, -66.0)) == spouse_blue
 }
 
 test "someone who skips everything and admits it sails alone" {
