@@ -58,3 +58,12 @@ pub spec fn knows_better(visit: Visit, reply: Reply) -> Bool {
 pub proof fn outsiders_cannot_tell(visit: Visit, one: Habit, other: Habit) {
   claim visit.witnesses.has(visit.asker) or judge(visit, :bluff(one)) == judge(visit, :bluff(other))
 }
+
+// Who was there, and who asks, give nothing away about what you did.
+pub proof fn company_is_no_clue(year: Year, other: Habit, subject: Person, seed: Seed) {
+  claim if visit_about(year, subject, seed) returns visit {
+    if visit_about(Year { ..year, habit: other }, subject, seed) returns otherwise {
+      visit.asker == otherwise.asker and visit.witnesses == otherwise.witnesses
+    }
+  }
+}

@@ -69,7 +69,7 @@ pub fn Life.new(seed: Seed) -> Life { Life { seed } }
 
 // A move that isn't allowed is passed over.
 pub fn replay(seed: Seed, moves: [Move]) -> Life {
-  // No list of moves, even one that was saved by hand, can break the page's life or hang it.
+  // No list of moves, even one that was saved by hand, can make this panic or hang.
   claim never panics
   claim terminates
 
@@ -85,7 +85,7 @@ pub fn Life.make(edit self, move: Move) -> Bool {
   // A move that's refused changes nothing, so a save that holds one replays as if it didn't.
   claim result or identical(self, old self)
 
-  // Every move that's taken brings the sea nearer, and one is never refused if it's due.
+  // Every move that's taken brings the sea nearer, and until then there's always one to take.
   claim if result { 0 <= @distance_to_sea() < old @distance_to_sea() }
   claim if move == old @way_onward() and old @stage is not :at_sea { result }
 
@@ -205,18 +205,16 @@ spec fn Life.way_onward(self) -> Move {
   }
 }
 
+// What `move`, which led here from `before`, won from `person` or lost with them.
 spec fn Life.hearts_won(self, before: Life, move: Move, person: Person) -> Int {
-  match move {
-    :choose(_) if before.spark > 0 and script.episode_at(before.age())?.subject == person => 1
-    :reply(:bluff(_))
-      if @exchanges.last() is some(exchange) and exchange.asker == person => if exchange.verdict
-          == :caught {
-            -2
-          } else {
-            1
-          }
-    else => 0
+  if move is :choose(_) {
+    is_about_them = script.episode_at(before.age())?.subject == person
+    return if is_about_them and before.spark > 0 { 1 } else { 0 }
   }
+
+  exchange = @exchanges.last() else return 0
+  if move is not :reply(:bluff(_)) or exchange.asker != person { return 0 }
+  if exchange.verdict == :caught { -2 } else { 1 }
 }
 
 spec fn Life.is_being_asked(self) -> Bool {
