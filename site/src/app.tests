@@ -1,5 +1,7 @@
 import test_tabs { BrowserTab, css, open_tab, role, wait }
 import ./bends { Bend }
+import ./habits { Habit }
+import ./life { Move }
 import ./lives { moves_until }
 import ./tabs { choose, open_after, text_of }
 
@@ -40,6 +42,21 @@ test "the bars are as long as the figures beside them" {
   expect shares(tab, "#ledger + .bar") == [23, 11]
   expect text_of(tab, ".habits .times") == "1 | 4 | 2 | 1"
   expect shares(tab, ".habits .bar") == [25, 100, 50, 25]
+}
+
+test "each choice is offered beside the habit that it practices" {
+  tab = open_after([])
+  expect text_of(tab, ".choice > span:first-child")
+    == "Say that it was you | Rig up a hook and line | Be up a tree when Mum asks | Blame the well"
+  expect text_of(tab, ".choice .habit-tag")
+    == "Saying yes | Keeping busy | Slipping away | Digging in"
+}
+
+test "a neck names the habits that the autopilot would use, and not one that you've only tried" {
+  tab = open_after(
+    moves_until(16, :toil, []) + [Habit.roam, :roam, :roam, :please].map(it => Move.choose(it))
+  )
+  expect text_of(tab, "#pinch small").ends_with("will get by on keeping busy and slipping away.")
 }
 
 test "going round a bend costs the spark that the page said it would" {
@@ -93,6 +110,16 @@ test "a life survives a reload, and is only given up if you say so" {
   tab.click("Start over")
   tab.click("Give it up")
   expect tab.is_visible("Set off") and text_of(tab, "#ledger") == "9 lived + 0 skipped = age 9"
+}
+
+test "each life gets its own seed" {
+  tab = open_tab("/")
+  tab.click("Set off")
+  first = tab.stored(:local, "life")
+  tab.click("Start over")
+  tab.click("Give it up")
+  tab.click("Set off")
+  expect tab.stored(:local, "life") != first
 }
 
 test "two tabs share one life" {

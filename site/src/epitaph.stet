@@ -30,3 +30,14 @@ pub fn listed(names: [Text]) -> Text {
 
 expect listed(["Wren"]) == "Wren" and listed(["Wren", "Otto", "Pike"]) == "Wren, Otto and Pike"
 expect character(Practice { please: 1, toil: 2, roam: 5, bristle: 4 }) == "Has only stepped out."
+
+test "only someone who skipped nothing was present throughout" {
+  said = [0, 7, 20, 21, 45, 46].map(skipped => {
+    Text(attendance(Ledger { age: 75, lived: 75 - skipped, skipped }))
+  })
+
+  expect said == [
+    "Present throughout.", "Mostly present.", "Mostly present.", "Present on and off.",
+    "Present on and off.", "Is said to have had a lovely time.",
+  ]
+}

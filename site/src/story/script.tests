@@ -67,3 +67,11 @@ test "each habit meets a dull year in its own way, and leaves its own mark" {
     "A railway timetable, which you’ve corrected in furious red ink.",
   ]
 }
+
+test "an episode names its subject, who doesn't ask about it in the third person" {
+  age = each(Bend.all.flat_map(eventful_ages))
+  subject = episode_at(age)?.subject else panic("it's eventful")
+  cast = people.Cast { match_made: :toil }
+  expect cast.fill_in(prompt_at(age)).contains(cast.name(subject))
+  expect not cast.fill_in(question_at(age, subject)).contains(cast.name(subject))
+}

@@ -79,3 +79,21 @@ test "a reload in the middle of a question asks it again, with the same answers"
   tab.reload()
   expect text_of(tab, "h2") == "Otto asks" and text_of(tab, ".answer") == answers
 }
+
+test "each question has its topic, and each reaction repeats your words and says who was there" {
+  tab = arrive()
+  tab.click(css("#onward"))
+  expect text_of(tab, ".eyebrow") == "What you promised · aged 21"
+  tab.click("“My savings, for the pie shop.”")
+  expect text_of(tab, ".said") == "“My savings, for the pie shop.”"
+  expect text_of(tab, ".prompt").contains("Otto was there")
+  tab.click(css("#onward"))
+  expect text_of(tab, ".eyebrow") == "Why the neighbor is cold · aged 23"
+  tab.click("“My bonfire ruined the lawn.”")
+  expect text_of(tab, ".prompt") == "Wren wasn’t there, and goes away happy. It may even be true."
+  tab.click(css("#onward"))
+  expect text_of(tab, ".eyebrow") == "Whom you married · aged 25"
+  tab.click(admit)
+  expect text_of(tab, ".said") == "“I’m sorry. I was miles away.”"
+  expect text_of(tab, ".prompt").starts_with("Otto wasn’t there")
+}
