@@ -22,3 +22,11 @@ pub fn color_on(tab: BrowserTab, canvas: Str, point: Point) -> (Int, Int, Int) {
   color = tab.color_at(css(canvas), point.x * scale, point.y * scale)
   (color.r, color.g, color.b)
 }
+
+// Whether a control lies over a point of a picture, in those same units.
+pub fn is_over(tab: BrowserTab, control: Str, canvas: Str, point: Point) -> Bool {
+  sheet = tab.bounding_box(css(canvas))
+  box = tab.bounding_box(control)
+  (x, y) = (sheet.x + point.x * sheet.width / 1000.0, sheet.y + point.y * sheet.width / 1000.0)
+  box.x < x < box.x + box.width and box.y < y < box.y + box.height
+}

@@ -2,7 +2,7 @@ import test_tabs { BrowserTab, css, wait }
 import ../draw/curve { at }
 import ../habits { Habit }
 import ../lives { moves_until }
-import ../tabs { color_on, open_after, text_of }
+import ../tabs { color_on, is_over, open_after, text_of }
 
 with test_tabs
 
@@ -87,5 +87,21 @@ test "a photograph's scenery follows what the other you did" {
     (_, green, _) = color_on(tab, "#kitchen", at(526.0, 36.0))
     expect (green < 128) == is_night
     tab.close()
+  }
+}
+
+test "each button lies over the thing that it names" {
+  tab = open_after(moves_until(12, :toil, []) + [:pinch])
+  for (label, x, y) in [
+    ("The left photograph", 300.0, 100.0),
+    ("The middle photograph", 506.0, 100.0),
+    ("The right photograph", 710.0, 100.0),
+    ("The top of the fridge", 916.0, 172.0),
+    ("The biscuit tin", 362.0, 263.0),
+    ("The drawer", 371.0, 416.0),
+    ("Under the sink", 702.0, 424.0),
+    ("Your coat pocket", 259.0, 363.0),
+  ] {
+    expect is_over(tab, label, "#kitchen", at(x, y))
   }
 }

@@ -1,7 +1,8 @@
 import test_tabs { BrowserTab, css, wait }
+import ../bends { Bend }
 import ../draw/curve { at }
 import ../lives { moves_until }
-import ../tabs { color_on, open_after, text_of }
+import ../tabs { color_on, is_over, open_after, text_of }
 
 with test_tabs
 
@@ -94,3 +95,40 @@ test "water runs across a neck only once it has been cut" {
 }
 
 fn is_river(color: (Int, Int, Int)) -> Bool { color.2 > color.1 > color.0 + 20 }
+
+test "every bend's neck can be held where it's drawn, and pinches off that bend" {
+  set_time_limit(120s)
+  bend = each(Bend.all)
+  tab = open_after(moves_until(bend.from, :toil, []))
+  expect is_over(tab, css(".neck"), "#river", course.neck(bend))
+  hold_neck(tab)
+  wait(1s)
+  expect text_of(tab, "#ledger")
+    == "{bend.from} lived + {bend.to - bend.from} skipped = age {bend.to}"
+}
+
+const still_green = (0x8f, 0xb8, 0xa4)
+
+// The water between each year of a bend and the next.
+fn water_in(tab: BrowserTab, bend: Bend) -> List<(Int, Int, Int)> {
+  List.filled_by(bend.length() - 1, i => {
+    color_on(tab, "#river", course.position(F64(bend.from + i + 1), []))
+  })
+}
+
+test "the map has a lake for each bend that you cut off, and mist on those that you didn't visit" {
+  cut = [Bend.school, :commute, :committees]
+  tab = open_after(moves_until(75, :toil, cut) + [:visit_lake(:commute)])
+  tab.set_reduced_motion(true)
+  wait(1s)
+  for bend in Bend.all {
+    water = water_in(tab, bend)
+    if not cut.has(bend) {
+      expect water.all(is_river)
+      continue
+    }
+
+    expect water.all(color => color.1 > color.2 > color.0)
+    expect water.all(color => color == still_green) == (bend == :commute)
+  }
+}
