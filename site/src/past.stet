@@ -17,6 +17,18 @@ pub type Past { pub readonly years: List<Year> = [] }
       any j in 0..i { not @years[j].is_skipped and @years[j].habit == year.habit }
     }
   }
+  // By then, at most one other habit had had more practice.
+  claim every i, year in @years {
+    if year.is_skipped {
+      Habit.all.count(
+        other => times_lived(@years[..i], other) > times_lived(@years[..i], year.habit)
+      ) <= 1
+    }
+  }
+
+spec fn times_lived(years: [Year], habit: Habit) -> Int {
+  years.count(year => year.habit == habit and not year.is_skipped)
+}
 
 pub data Ledger { age: Int, lived: Int, skipped: Int }
 
