@@ -39,6 +39,15 @@ test "letting go too soon, or sliding off, leaves the bend alone" {
   expect text_of(tab, "#ledger") == "12 lived + 0 skipped = age 12"
 }
 
+test "a finger that slides off the neck leaves the bend alone" {
+  tab = at_first_neck()
+  tab.finger_down(css(".neck"), 40.0, 60.0)
+  wait(200ms)
+  tab.finger_move(css(".neck"), 400.0, 300.0)
+  wait(2s)
+  expect text_of(tab, "#ledger") == "12 lived + 0 skipped = age 12"
+}
+
 test "a touch that the browser cancels leaves the bend alone" {
   tab = at_first_neck()
   tab.finger_down(css(".neck"), 40.0, 60.0)
