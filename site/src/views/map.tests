@@ -48,6 +48,30 @@ test "a finger that slides off the neck leaves the bend alone" {
   expect text_of(tab, "#ledger") == "12 lived + 0 skipped = age 12"
 }
 
+// The moves end just inside or just outside each of the neck's four edges.
+test "a hold pinches the bend off exactly when it stays on the neck, by mouse or by finger" {
+  set_time_limit(120s)
+  is_finger = each(false, true)
+  (across, down) = each((-1.0, 0.0), (1.0, 0.0), (0.0, -1.0), (0.0, 1.0))
+  stays = each(false, true)
+  tab = at_first_neck()
+  neck = tab.bounding_box(css(".neck"))
+  (x, y) = (neck.width / 2.0, neck.height / 2.0)
+  beyond = if stays { -5.0 } else { 5.0 }
+  (to_x, to_y) = (x + across * (x + beyond), y + down * (y + beyond))
+  if is_finger {
+    tab.finger_down(css(".neck"), x, y)
+    tab.finger_move(css(".neck"), to_x, to_y)
+  } else {
+    tab.point_at(css(".neck"), x, y)
+    tab.pointer_down()
+    tab.point_at(css(".neck"), to_x, to_y)
+  }
+
+  wait(1s)
+  expect text_of(tab, "#ledger strong") == (if stays { "age 20" } else { "age 12" })
+}
+
 test "a touch that the browser cancels leaves the bend alone" {
   tab = at_first_neck()
   tab.finger_down(css(".neck"), 40.0, 60.0)
