@@ -56,11 +56,16 @@ view Neck(bend: Bend) {
       aria-hidden="true"
       on.pointerdown={if event.button == 0 { pinching.squeeze() }}
       on.pointerup={pinching.let_go()}
-      on.pointerleave={pinching.let_go()}
+      on.pointermove={if has_slid_off(event) { pinching.let_go() }}
       on.pointercancel={pinching.let_go()}
       on.contextmenu.prevent={}
     ></div>
   </Overlay>
+}
+
+// A pointer that's down stays with the neck wherever it goes, so there's no pointerleave to hear.
+fn has_slid_off(pointer: PointerEvent) -> Bool {
+  not (0.0 <= pointer.x <= pointer.width and 0.0 <= pointer.y <= pointer.height)
 }
 
 view Lake(bend: Bend) {
