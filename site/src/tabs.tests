@@ -8,8 +8,12 @@ pub fn open_after(moves: [Move], seed: Int = 1) -> BrowserTab {
   tab = open_blank_tab()
   tab.set_frame_rate(10)
   tab.visit("/")
-  tab.store(:local, "life", `{"seed":` + "{seed}" + `,"moves":` + json.encode(moves.list()) + "}")
+  tab.store(:local, "life", save_of(moves, seed: seed))
   tab
+}
+
+pub fn save_of(moves: [Move], seed: Int = 1) -> Text {
+  `{"seed":` + "{seed}" + `,"moves":` + json.encode(moves.list()) + "}"
 }
 
 pub fn choose(tab: BrowserTab, habit: Str) { tab.click(css("[data-habit={habit}]")) }
