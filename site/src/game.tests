@@ -1,6 +1,7 @@
 // Every tab shares one save, and a tab that's frozen or in the back/forward cache misses changes
 // to it.
 import test_tabs { css, open_tab }
+import ./life { Move }
 import ./lives { moves_until }
 import ./tabs { choose, open_after, save_of, text_of }
 
@@ -28,4 +29,65 @@ test "giving up one life doesn't erase the next, which another tab has begun" {
   choose(second, "roam")
   first.click("Give it up")
   expect text_of(second, "h2") == "Age 10"
+}
+
+// A control on the screen that `shown` leads to. Its move would also be allowed after `later`.
+data Press { shown: List<Move>, control: Text, later: List<Move> }
+
+// Makes the same `approach` from the first bend's neck, and from the second's.
+fn from_a_neck(approach: [Move], control: Str) -> Press {
+  Press {
+    shown: moves_until(12, :toil, []) + approach,
+    control,
+    later: moves_until(20, :toil, []) + approach,
+  }
+}
+
+fn presses() -> List<Press> {
+  answered = [1, 2, 3].flat_map(_ => [Move.open_door, Move.reply(:own_up)])
+  estuary = moves_until(75, :toil, [])
+  other_estuary = moves_until(75, :roam, [:baby])
+  [
+    from_a_neck([], css("#go-round")),
+    from_a_neck([], css("#pinch")),
+    from_a_neck([:go_round], css("[data-habit=roam]")),
+    from_a_neck([:pinch], "The drawer"),
+    from_a_neck([:pinch], css("#onward")),
+    from_a_neck([:pinch, :open_door], css(".answer:first-child")),
+    from_a_neck([:pinch, :open_door], css(".own-up")),
+    from_a_neck([Move.pinch] + answered, "Back to the river"),
+    Press { shown: estuary, control: css("#sail"), later: other_estuary },
+    Press { shown: estuary + [:sail], control: "Live again", later: other_estuary },
+  ]
+}
+
+test "a press that was meant for an earlier screen saves nothing, and the tab catches up" {
+  set_time_limit(120s)
+  press = each(presses())
+  tab = open_after(press.shown)
+  newest = save_of(press.later)
+  tab.store(:local, "life", newest, is_heard: false)
+  tab.click(press.control)
+  expect tab.stored(:local, "life") == newest
+  expect text_of(tab, "#ledger strong") == "age {replay(1, press.later).age()}"
+  caught_up = text_of(tab, ".panel, .standing")
+  tab.reload()
+  expect text_of(tab, ".panel, .standing") == caught_up
+}
+
+test "an answer to a question saves nothing if the life has changed since it was asked" {
+  set_time_limit(120s)
+  (control, answer) = each(
+    ("Start over", "Give it up"),
+    ("Visit Double Maths", "Walk back"),
+    ("Sail out to sea", "Leave them be"),
+  )
+
+  estuary = moves_until(75, :toil, [:school])
+  tab = open_after(estuary)
+  tab.click(control)
+  newest = save_of(estuary, seed: 2)
+  tab.store(:local, "life", newest, is_heard: each(false, true))
+  tab.click(answer)
+  expect tab.stored(:local, "life") == newest
 }
