@@ -62,10 +62,10 @@ view Panel() {
 }
 
 fn start_over() {
-  is_sure = await dialog.confirm(
+  is_sure = await game.confirm(
     "Give up this life?",
-    detail: "You can’t come back to it.",
     accept: "Give it up",
+    detail: "You can’t come back to it.",
     is_destructive: true,
   )
 

@@ -147,6 +147,16 @@ test "the game goes on when the browser has no room to save it" {
   expect text_of(tab, "h2") == "Age 10"
 }
 
+test "the game goes on when the browser runs out of room partway through a life" {
+  tab = open_after([:choose(:toil)])
+  tab.set_storage_full(true)
+  choose(tab, "roam")
+  tab.set_storage_full(false)
+  choose(tab, "please")
+  tab.reload()
+  expect text_of(tab, ".habits .times") == "1 | 1 | 1 | 0"
+}
+
 test "every screen fits a phone" {
   kitchen = moves_until(35, :toil, []) + [:pinch, :look(:left_photo), :look(:tin), :open_door]
   lake = moves_until(75, :toil, [:commute]) + [:visit_lake(:commute)]

@@ -2,6 +2,7 @@
 // so no saved text can make a life that breaks its rules.
 import json { Json }
 import storage
+import widgets/dialog
 import ./dice { Seed }
 import ./life { Move, replay }
 
@@ -15,13 +16,29 @@ pub live seed = @saved.value.seed
 pub live life = replay(@seed else 0, @saved.value.moves)
 pub live cast = @life.cast()
 
-pub fn set_off() {
-  @saved.set(Saved { seed: Seed(Random.below(1_000_000_000)) })
-}
+pub fn set_off() { save(Saved { seed: Seed(Random.below(1_000_000_000)) }) }
 
-pub fn forget() { @saved.set(Saved {}) }
+pub fn forget() { save(Saved {}) }
 
 pub fn play(move: Move) {
   var trial = copy @life
-  if trial.make(move) { @saved.change(it => it.moves.push(move)) }
+  if trial.make(move) {
+    save(Saved { ..@saved.value, moves: @saved.value.moves + [move] })
+  }
+}
+
+// Every change is saved here. A tab that was frozen may have missed another's moves, and then its
+// press was meant for a screen that's gone, so it only catches up.
+fn save(next: Saved) {
+  shown = copy @saved.value
+  @saved.change(newest => if newest == shown { newest = copy next })
+}
+
+// Asks before a step that can't be undone. A yes doesn't count if another tab has changed the life
+// meanwhile.
+pub fn confirm(title: Str, accept: Str, detail: Str = "", is_destructive: Bool = false) -> Bool {
+  asked_about = copy @saved.value
+  is_sure =
+    await dialog.confirm(title, detail: detail, accept: accept, is_destructive: is_destructive)
+  is_sure and @saved.value == asked_about
 }

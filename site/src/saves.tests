@@ -76,7 +76,7 @@ test "a saved life has the same lake and the same ending as when it was saved" {
   expect text_of(tab, ".tally dd") == "3 of 24 | 0 | 5 | 9 | 7"
 }
 
-// Two tabs that move at the same moment can leave such moves in a save.
+// A save that was written by hand, or by an earlier version of the page, can hold such moves.
 test "moves that weren't allowed make no difference to a saved life" {
   lake = `{"visit_lake":"commute"}`
   clean = open_save(to_the_sea() + [lake])

@@ -1,5 +1,4 @@
 // Near the sea, where you may visit one lake.
-import widgets/dialog
 import ../bends { Bend }
 import ../game
 import ./diary { Diary }
@@ -55,14 +54,14 @@ pub fn visit(bend: Bend) {
     ""
   }
 
-  if await dialog.confirm("Visit {bend.title}?", detail: detail, accept: "Walk back") {
+  if await game.confirm("Visit {bend.title}?", accept: "Walk back", detail: detail) {
     game.play(:visit_lake(bend))
   }
 }
 
 fn sail() {
   if game.life.can_visit_a_lake() {
-    is_sure = await dialog.confirm("Leave without visiting a lake?", accept: "Leave them be")
+    is_sure = await game.confirm("Leave without visiting a lake?", accept: "Leave them be")
     if not is_sure { return }
   }
 
