@@ -1,6 +1,7 @@
 import test_tabs { css }
+import ../habits { Habit }
 import ../lives { moves_until }
-import ../tabs { open_after, text_of }
+import ../tabs { open_after, save_of, text_of }
 
 with test_tabs
 
@@ -17,4 +18,21 @@ test "the keyboard goes to a choice that's left when the spark runs out on anoth
   tab.press_in(css("[data-habit=bristle]"), "enter")
   expect text_of(tab, ".choice:enabled .habit-tag") == "Saying yes | Keeping busy"
   expect text_of(tab, ".choice:focus:enabled .habit-tag") == "Saying yes"
+}
+
+test "after any choice the keyboard is on an open one, and on the same one if that's still open" {
+  set_time_limit(120s)
+  usual = each(Habit.all)
+  tab = open_after([])
+  for second in Habit.all {
+    for pressed in Habit.all {
+      moves = moves_until(28, usual, []) + [:choose(second), :choose(second)]
+      tab.store(:local, "life", save_of(moves))
+      choice = css("[data-habit={pressed.name}]")
+      tab.press_in(choice, "enter")
+      expect text_of(tab, "#spark") == "Spark: 0 of 12"
+      expect tab.count(css(".choice:focus:enabled")) == 1
+      expect tab.is_focused(choice) == tab.is_enabled(choice)
+    }
+  }
 }
