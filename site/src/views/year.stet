@@ -9,8 +9,8 @@ import ./habit_tag { HabitTag }
 pub view YearPanel() {
   live age = game.life.age()
   live is_dull = script.episode_at(@age) is none
-  live first_choice = Habit.all.first_where(habit => game.life.can_choose(habit))
   live place = bends.holding(@age)?.title else "Childhood"
+  live in_focus = habit_to_focus()
 
   // You can click through dull years as fast as you like, but the run stops when something happens.
   fn choose(habit: Habit, click: PointerEvent) {
@@ -26,12 +26,14 @@ pub view YearPanel() {
     <h2>"Age {@age}"</h2>
   </hgroup>
   <p class="prompt" aria-live="polite">{game.cast.fill_in(script.prompt_at(@age))}</p>
-  <div class="choices">
+
+  // The last spark may disable the choice that has the focus, so the key has autofocus run again.
+  <div class="choices" key={game.life.spark == 0}>
     for habit in Habit.all {
       <button
         class="plain choice"
         data-habit={habit.name}
-        autofocus={habit == @first_choice}
+        autofocus={habit == @in_focus}
         disabled={not game.life.can_choose(habit)}
         on.click={choose(habit, event)}
       >
@@ -41,6 +43,15 @@ pub view YearPanel() {
     }
   </div>
   <p class="note" id="stakes" class.worn-out={game.life.spark == 0}>{stakes(@age)}</p>
+}
+
+// The keyboard stays on the habit that you last chose, for as long as that's open to you.
+fn habit_to_focus() -> Habit? {
+  if game.life.diary().last() is some(year) and game.life.can_choose(year.habit) {
+    return year.habit
+  }
+
+  Habit.all.first_where(habit => game.life.can_choose(habit))
 }
 
 fn stakes(age: Int) -> Text {
