@@ -97,3 +97,9 @@ test "each question has its topic, and each reaction repeats your words and says
   expect text_of(tab, ".said") == "“I’m sorry. I was miles away.”"
   expect text_of(tab, ".prompt").starts_with("Otto wasn’t there")
 }
+
+test "a kitchen doesn't say that the other you used a habit which never came up" {
+  // With this seed, all seven years go to keeping busy, though slipping away had its chance.
+  tab = open_after(moves_until(19, :toil, []) + [:choose(:roam), :pinch], seed: 0)
+  expect text_of(tab, ".prompt").ends_with("and getting by on keeping busy.")
+}
