@@ -1,6 +1,10 @@
 import test_tabs { BrowserTab, css }
+import ../bends { Bend }
+import ../dice { Seed }
+import ../habits { Habit }
+import ../life { Move, replay }
 import ../lives { moves_until }
-import ../tabs { open_after, text_of }
+import ../tabs { open_after, save_of, text_of }
 
 with test_tabs
 
@@ -102,4 +106,27 @@ test "a kitchen doesn't say that the other you used a habit which never came up"
   // With this seed, all seven years go to keeping busy, though slipping away had its chance.
   tab = open_after(moves_until(19, :toil, []) + [:choose(:roam), :pinch], seed: 0)
   expect text_of(tab, ".prompt").ends_with("and getting by on keeping busy.")
+}
+
+// Pinches off the next `count` bends, and owns up in each kitchen.
+fn skipping(count: Size) -> List<Move> {
+  replies = [1, 2, 3].flat_map(_ => [Move.open_door, Move.reply(:own_up)])
+  List.filled(count, [Move.pinch] + replies + [:leave_kitchen]).flat_map(moves => moves)
+}
+
+test "each kitchen names just the habits that its lake turns out to hold" {
+  set_time_limit(120s)
+  childhood = each([Habit.toil, :roam, :bristle], [Habit.please, :please, :roam])
+  start = childhood.map(habit => Move.choose(habit))
+  tab = open_after([])
+  for seed in 0..3 {
+    for i, bend in Bend.all {
+      ending = replay(Seed(seed), start + skipping(Bend.all.size) + [:visit_lake(bend)])
+      lake = ending.diary().filter(year => year.is_skipped)
+      tab.store(:local, "life", save_of(start + skipping(i) + [:pinch], seed: seed))
+      said = text_of(tab, ".prompt")
+      expect Habit.all.filter(habit => said.contains(habit.label.lower_ascii()))
+        == Habit.all.filter(habit => lake.any(year => year.habit == habit))
+    }
+  }
 }
