@@ -106,6 +106,15 @@ fn hide_keepsakes(years: [Year], seed: Seed) -> List<Year> {
   kept.sorted_by(year => dice.roll(seed, :hiding_place, year.age))
 }
 
+// The habits that the autopilot turned out to use, which may be fewer than it could have.
+pub fn Kitchen.habits_used(self) -> List<Habit> {
+  claim every habit: Habit {
+    result.has(habit) == any year in @years { year.habit == habit }
+  }
+
+  Habit.all.filter(habit => @years.any(year => year.habit == habit))
+}
+
 pub fn Kitchen.snapshots(self) -> List<Snapshot> {
   claim never panics
   claim every snapshot in result {

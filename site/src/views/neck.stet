@@ -1,10 +1,10 @@
 // The choice at the neck of a bend.
 import ../bends { Bend }
-import ../epitaph
 import ../game
 import ../habits { Habit }
 import ../pinching
 import ../story/script
+import ./habit_tag { in_words }
 import ./year { LastYear }
 
 pub view NeckPanel(bend: Bend) {
@@ -42,8 +42,7 @@ pub view CrossingPanel(bend: Bend) {
   <p class="prompt">"The river takes the short way. Somebody very like you takes the long one."</p>
 }
 
-pub fn autopilot_habits() -> Text {
+fn autopilot_habits() -> Text {
   practice = game.life.practice()
-  well_worn = Habit.all.filter(habit => habits.is_well_worn(practice, habit))
-  epitaph.listed(well_worn.map(habit => habit.label.lower_ascii()))
+  in_words(Habit.all.filter(habit => habits.is_well_worn(practice, habit)))
 }

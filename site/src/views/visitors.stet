@@ -5,8 +5,8 @@ import ../habits { Habit }
 import ../kitchen { Exchange, Kitchen, Question }
 import ../story/script
 import ./diary { Account }
+import ./habit_tag { in_words }
 import ./hearts { Hearts }
-import ./neck { autopilot_habits }
 
 pub view VisitorsPanel(kitchen: Kitchen, bend: Bend) {
   if kitchen.question() is some(question) {
@@ -17,7 +17,7 @@ pub view VisitorsPanel(kitchen: Kitchen, bend: Bend) {
   if kitchen.exchanges.last() is some(exchange) {
     <Reaction exchange={exchange}/>
   } else {
-    <Arrival bend={bend}/>
+    <Arrival kitchen={kitchen} bend={bend}/>
   }
 
   left = kitchen.visitors_left()
@@ -32,13 +32,13 @@ pub view VisitorsPanel(kitchen: Kitchen, bend: Bend) {
   </button>
 }
 
-view Arrival(bend: Bend) {
+view Arrival(kitchen: Kitchen, bend: Bend) {
   <hgroup>
     <p class="eyebrow">"{bend.length()} years later"</p>
     <h2 tabindex="-1" autofocus>"You are {bend.to}, and in a kitchen."</h2>
   </hgroup>
   <p class="prompt">
-    "The kettle is on. Someone with your face has been living here, and getting by on {autopilot_habits()}."
+    "The kettle is on. Someone with your face has been living here, and getting by on {in_words(kitchen.habits_used())}."
   </p>
   <p>
     "Look around. Each thing that happened has left a photograph and, somewhere, a keepsake. Either one rules out half of the answers."
