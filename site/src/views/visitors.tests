@@ -54,6 +54,23 @@ test "someone who isn't in the photograph believes a false story, and gives noth
   expect text_of(tab, ".reaction .hearts") == "♥♥♥♥♡"
 }
 
+test "Pike doesn't catch you out over a parcel while the story says that he was out" {
+  two_replies = [1, 2].flat_map(_ => [Move.open_door, Move.reply(:own_up)])
+  tab = open_after(moves_until(55, :toil, []) + [:pinch] + two_replies, seed: 1)
+  tell(tab, "“I gave his tortoise to the raffle.”")
+  expect text_of(tab, ".prompt").contains("Pike was there")
+  expect text_of(tab, ".truth").contains("parcels")
+    and not text_of(tab, ".truth").contains("is out")
+}
+
+test "someone who was at Nell's birth doesn't claim never to have heard the story" {
+  tab = open_after(moves_until(27, :toil, []) + [:pinch, :open_door], seed: 9)
+  question = text_of(tab, "#question")
+  tab.click("“On the ferry, delivered by a nun.”")
+  expect text_of(tab, "h2") == "Otto knows better."
+  expect question.contains("Nell born") and not question.contains("never")
+}
+
 test "you find out whom you married once you leave the kitchen" {
   tab = arrive()
   for _ in 0..3 { tell(tab, admit) }
