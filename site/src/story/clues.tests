@@ -7,6 +7,7 @@ import ../habits { Habit }
 import ../kitchen { Spot }
 import ../life { Move, replay }
 import ../past { Year }
+import ../people { Cast }
 import ./script
 
 // A hint about `age` that mentions `clue` points to whichever stories mention one of `facts`.
@@ -144,6 +145,28 @@ test "what a lake or a witness says of a year agrees with its true answer" {
   for habit in Habit.all {
     expect reading.facts.any(fact => mentions(script.outcome_at(reading.age, habit), fact))
       == reading.facts.any(fact => mentions(script.answer_at(reading.age, habit), fact))
+  }
+}
+
+// Anyone may turn out to be in a photograph, so a question has to suit someone who was there. This
+// only knows these ways of saying otherwise.
+const absences = ["was out", "is out", "was away", "is away", "wasn’t there", "not there"]
+const ignorance = ["never got", "never heard", "never told", "don’t know", "no idea", "i missed"]
+
+test "nobody who can catch a bluff pleads ignorance, or is said to have been elsewhere" {
+  age = each(mystery_ages())
+  episode = script.episode_at(age) else panic("it's eventful")
+  for asker in people.known_at(age) {
+    question = script.question_at(age, asker)
+    expect (absences[..] + ignorance).filter(phrase => question.lower_ascii().contains(phrase))
+      == []
+  }
+
+  cast = Cast { match_made: :toil }
+  subject = cast.name(episode.subject)
+  for habit in Habit.all {
+    account = cast.fill_in("{episode.prompt} {script.outcome_at(age, habit)}")
+    expect absences.filter(phrase => account.contains("{subject} {phrase}")) == []
   }
 }
 
