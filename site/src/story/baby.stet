@@ -41,7 +41,7 @@ const birth = Episode {
   mystery: Mystery {
     topic: :family,
     question: "Nell wants the story of how she was born. You tell it so well.",
-    gossip: "I never got the whole story. How was little Nell born?",
+    gossip: "Now, start from the beginning. How was little Nell born?",
     dutiful_photo: photo(:town, "Nell, ten minutes old. The meter was still running."),
     wayward_photo: photo(
       :seaside,

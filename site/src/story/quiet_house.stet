@@ -88,7 +88,7 @@ const hobby = Episode {
 
 const parcel = Episode {
   subject: :pike,
-  prompt: "Pike is out, and two parcels have come for him. One is ticking over gently, and the other has air holes.",
+  prompt: "Two parcels have come for Pike, who is stuck up a ladder. One is ticking over gently, and the other has air holes.",
   ways: PerHabit {
     please: Way {
       choice: "Take them in, and be generous",
@@ -113,7 +113,7 @@ const parcel = Episode {
   },
   mystery: Mystery {
     topic: :feud,
-    question: "I was out for one hour. What became of my parcel?",
+    question: "One sees a great deal from a ladder. Tell me what became of my parcel.",
     gossip: "Pike has his post sent to the library now. What did you do with his parcel?",
     dutiful_photo: photo(:indoors, "Pike, beside a very small station at which nothing stops."),
     wayward_photo: photo(:garden, "Pike, and all that lettuce gone to seed."),
