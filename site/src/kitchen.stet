@@ -91,6 +91,10 @@ pub fn Kitchen.new(years: [Year], seed: Seed) -> Kitchen {
 
 pub spec fn Kitchen.is_made_from(self, years: [Year]) -> Bool { @years == years }
 
+pub spec fn Kitchen.is_untouched(self) -> Bool {
+  @seen.is_empty() and @exchanges.is_empty() and not @is_anyone_waiting
+}
+
 // The kitchen's years are the latest ones of `past`, and were all skipped.
 pub spec fn Kitchen.follows(self, past: [Year]) -> Bool {
   past.ends_with(@years) and @years.all(year => year.is_skipped)

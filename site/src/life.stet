@@ -111,6 +111,20 @@ pub fn Life.make(edit self, move: Move) -> Bool {
       and @lakes == old @lakes + [bend]
   }
 
+  // A pinch always lands you in that bend's kitchen, before you've looked at anything or met
+  // anyone.
+  claim if move is :pinch and old @stage is :at_neck(bend) {
+    @stage is :in_kitchen(kitchen, after) and after == bend and kitchen.is_untouched()
+  }
+
+  // Only you can put out to sea, so nothing takes you past your chance to visit a lake.
+  claim if @stage is :at_sea {
+    old @stage is :at_sea or (old @stage is :near_sea and move is :sail)
+  }
+
+  // What you've told people stays on record, and only a reply adds to it.
+  claim (result and move is :reply(_)) or @exchanges == old @exchanges
+
   // Only a pinch skips a year, and only a choice lives one.
   claim match move {
     :choose(habit) if result =>

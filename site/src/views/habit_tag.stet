@@ -7,4 +7,6 @@ pub view HabitTag(habit: Habit) {
 }
 
 // As in "keeping busy and slipping away".
-pub fn in_words(list: [Habit]) -> Text { epitaph.listed(list.map(habit => habit.label.lower_ascii())) }
+pub fn in_words(list: [Habit]) -> Text {
+  epitaph.listed(list.map(habit => habit.label.lower_ascii()))
+}
