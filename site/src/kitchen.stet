@@ -52,7 +52,7 @@ pub type Kitchen {
   // Those years are in the bends, and the story has a mystery for each that's asked about.
   claim every year in @years { Bend.school.from <= year.age < last_age }
   claim every visit in @visits { script.episode_at(visit.year.age) is not none }
-  claim @seen.count(spot => not spot.is_photo) <= search_limit
+  claim @seen.count(spot => not spot.is_photo) <= 3
   // Each eventful year has a photograph, and no hiding place is empty while there's a year to fill
   // it.
   claim every year in @years {
@@ -65,17 +65,30 @@ pub type Kitchen {
     every earlier in 0..later { @visits[earlier].year.age < @visits[later].year.age }
   }
   claim every visit in @visits { 1 <= visit.witnesses.size <= 2 }
+  // The dice settle who was there and who asks, and nothing that you do in the kitchen changes it.
+  claim every visit in @visits { is_as_rolled(visit, @seed) }
   // Each visitor gets one reply, and has caught it only if they knew better.
   claim @exchanges.size + (if @is_anyone_waiting { 1 } else { 0 }) <= @visits.size
   claim every i, exchange in @exchanges {
     exchange.asker == @visits[i].asker
       and (exchange.verdict == :caught) == bluff.knows_better(@visits[i], exchange.reply)
   }
+  // Anyone who wasn't there takes every story in the same way.
+  claim every i, exchange in @exchanges {
+    if exchange.reply is :bluff(_) and not @visits[i].witnesses.has(exchange.asker) {
+      exchange.verdict == :believed
+    }
+  }
+
+spec fn is_as_rolled(visit: Visit, seed: Seed) -> Bool {
+  episode = script.episode_at(visit.year.age) else return false
+  visit == bluff.visit_about(visit.year, episode.subject, seed)
+}
 
 pub fn Kitchen.new(years: [Year], seed: Seed) -> Kitchen {
   proved require every i, year in years { year.age == years[0].age + i }
   proved require every year in years { Bend.school.from <= year.age < last_age }
-  claim result.is_made_from(years)
+  claim result.is_made_from(years, seed)
 
   var visits = List<Visit>()
   for i, year in years {
@@ -89,7 +102,9 @@ pub fn Kitchen.new(years: [Year], seed: Seed) -> Kitchen {
   Kitchen { seed, years, visits, hidden: hide_keepsakes(years, seed) }
 }
 
-pub spec fn Kitchen.is_made_from(self, years: [Year]) -> Bool { @years == years }
+pub spec fn Kitchen.is_made_from(self, years: [Year], seed: Seed) -> Bool {
+  @years == years and @seed == seed
+}
 
 pub spec fn Kitchen.is_untouched(self) -> Bool {
   @seen.is_empty() and @exchanges.is_empty() and not @is_anyone_waiting
@@ -228,6 +243,11 @@ pub fn Kitchen.question(self) -> Question? {
   claim if result is some(question) {
     question.asker == @visits[@exchanges.size].asker
       and question.age == @visits[@exchanges.size].year.age
+  }
+
+  // Every story is on offer, so the true one is.
+  claim if result is some(question) {
+    every habit: Habit { question.answers.has(habit) }
   }
 
   if not @is_anyone_waiting { return none }

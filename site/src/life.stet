@@ -45,7 +45,7 @@ pub type Life {
   // A kitchen's hints come from this life's own past, and from the bend that was just skipped.
   claim if @stage is :in_kitchen(kitchen, _) { kitchen.follows(@past.years) }
   claim if @stage is :in_kitchen(kitchen, bend) {
-    @past.age() == bend.to and kitchen.is_made_from(@past.years[bend.from - first_age..])
+    @past.age() == bend.to and kitchen.is_made_from(@past.years[bend.from - first_age..], @seed)
   }
   // You can only visit a lake that you cut off, and only near the sea.
   claim if @visited_lake is some(bend) { @lakes.has(bend) and @stage is :near_sea | :at_sea }
@@ -100,8 +100,8 @@ pub fn Life.make(edit self, move: Move) -> Bool {
     @visited_lake == old @visited_lake
   }
 
-  // No move rewrites the past.
-  claim @past.years.starts_with(old @past.years)
+  // No move rewrites the past, or rolls the dice afresh.
+  claim @past.years.starts_with(old @past.years) and @seed == old @seed
 
   // Any bend can be pinched off, and then every one of its years is played out.
   claim if move is :pinch and old @stage is :at_neck(bend) {
@@ -148,6 +148,15 @@ pub fn Life.make(edit self, move: Move) -> Bool {
   claim if move is :choose(habit) {
     result
       == (old @stage is :living and (old @spark > 0 or habits.is_well_worn(old @practice(), habit)))
+  }
+
+  // Any photograph can be turned over, and any three places searched, even with someone at the
+  // door.
+  claim if move is :look(spot) and old @stage is :in_kitchen(before, _) {
+    is_in_time = spot.is_photo or before.seen.count(it => not it.is_photo) < 3
+    result == (is_in_time and not before.seen.has(spot))
+      and (not result
+        or (@stage is :in_kitchen(kitchen, _) and kitchen.seen == before.seen + [spot]))
   }
 
   // There's no way out of a kitchen while someone is still to be answered.
