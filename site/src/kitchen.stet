@@ -60,6 +60,10 @@ pub type Kitchen {
   }
   claim @visits.size <= @years.size
   claim @hidden.size == min(hiding_places, @years.size)
+  // A dull year's relic never takes the place of a keepsake that settles a question.
+  claim every visit in @visits {
+    @hidden.has(visit.year) or every year in @hidden { script.episode_at(year.age) is not none }
+  }
   // No two photographs are of the same year, and each has room for its people.
   claim every later in 0..@visits.size {
     every earlier in 0..later { @visits[earlier].year.age < @visits[later].year.age }
