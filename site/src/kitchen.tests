@@ -66,3 +66,17 @@ test "all four answers are offered, and their order gives nothing away" {
 
   expect firsts.size == 4
 }
+
+test "the answers come in the same order whichever of them is true" (
+  bend: Bend,
+  truth: Habit,
+  other: Habit,
+  seed: Seed,
+) {
+  var kitchen = kitchen_after(bend, truth, seed), otherwise = kitchen_after(bend, other, seed)
+  for _ in 0..3 {
+    expect kitchen.open_door() and otherwise.open_door()
+    expect kitchen.question() is not none and kitchen.question() == otherwise.question()
+    expect kitchen.reply(:own_up) is not none and otherwise.reply(:own_up) is not none
+  }
+}
