@@ -122,8 +122,8 @@ pub fn Life.make(edit self, move: Move) -> Bool {
     old @stage is :at_sea or (old @stage is :near_sea and move is :sail)
   }
 
-  // What you've told people stays on record, and only a reply adds to it.
-  claim (result and move is :reply(_)) or @exchanges == old @exchanges
+  // What you've told people stays on record, and only a reply to a question adds to it.
+  claim (move is :reply(_) and old @is_being_asked()) or @exchanges == old @exchanges
 
   // Only a pinch skips a year, and only a choice lives one.
   claim match move {
