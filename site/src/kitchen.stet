@@ -92,7 +92,7 @@ spec fn is_as_rolled(visit: Visit, seed: Seed) -> Bool {
 pub fn Kitchen.new(years: [Year], seed: Seed) -> Kitchen {
   proved require every i, year in years { year.age == years[0].age + i }
   proved require every year in years { Bend.school.from <= year.age < last_age }
-  claim result.is_made_from(years, seed)
+  claim result.is_made_from(years, seed) and result.is_untouched()
 
   var visits = List<Visit>()
   for i, year in years {
