@@ -1,17 +1,22 @@
 // A run of presses hurries through dull years, and stops at anything else until you pause.
+import random
 import test_tabs { BrowserTab, css, wait }
+import ./habits { Habit }
+import ./life { Life, Move, replay }
 import ./lives { moves_until }
-import ./tabs { open_after, text_of }
+import ./story/script
+import ./tabs { open_after, save_of, text_of }
 
 with test_tabs
 
-type Means = mouse | finger | enter
+type Means = mouse | finger | enter | space
 
 fn press_by(tab: BrowserTab, means: Means, button: Str) {
   match means {
     :mouse => tab.click(button)
     :finger => tab.tap(button)
     :enter => tab.press_in(button, "enter")
+    :space => tab.press_in(button, "space")
   }
 }
 
@@ -91,4 +96,95 @@ test "quick searches all count, but a second Enter leaves a verdict on the scree
   wait(200ms)
   tab.press("enter")
   expect text_of(tab, "h2, #onward") == "Otto believes you. | Answer the door (2 waiting)"
+}
+
+// The panel's buttons that make a move at once, each with its move.
+fn buttons(life: Life) -> List<(Text, Move)> {
+  match life.stage {
+    :living => Habit.all
+      .filter(habit => life.can_choose(habit))
+      .map(habit => (css("[data-habit={habit.name}]"), Move.choose(habit)))
+    :at_neck(_) => [(css("#go-round"), :go_round), (css("#pinch"), :pinch)]
+    :in_kitchen(kitchen, _) if kitchen.question() is some(question) => {
+      stories = Habit.all.map(habit => {
+        (css(".answer", showing: script.answer_at(question.age, habit)), Move.reply(:bluff(habit)))
+      })
+
+      stories + [(css(".own-up"), Move.reply(:own_up))]
+    }
+    :in_kitchen(kitchen, _) => [
+      (css("#onward"), if kitchen.visitors_left() > 0 { :open_door } else { :leave_kitchen }),
+    ]
+    :near_sea | :at_sea => []
+  }
+}
+
+// The model keeps its own clock and its own note of the last move, and follows the rule's words.
+test "however a life is pressed through, it saves just the moves that the rule allows" {
+  set_time_limit(120s)
+  var rng = random.new(each(0..4))
+  var moves = List<Move>(), was_dull = false, since_press = 1s
+  tab = open_after([])
+  tab.set_frame_rate(2)
+  loop {
+    life = replay(1, moves)
+    (button, move) = rng.choice(buttons(life)) else break
+    gap = [0ms, 200ms, 300ms, 499ms, 500ms, 500ms, 600ms, 2s][rng.below(8)]
+    wait(gap)
+    press_by(tab, Means.all[rng.below(Means.all.size)], button)
+
+    is_quick = since_press + gap < 500ms
+    is_dull = move is :choose(_) and script.episode_at(life.age()) is none
+    since_press = 0s
+    if not is_quick or (is_dull and was_dull) {
+      moves.push(move)
+      was_dull = is_dull
+      if move is :pinch {
+        wait(3s)
+        since_press = 3s
+      }
+    }
+
+    expect tab.stored(:local, "life") == save_of(moves)
+  }
+
+  expect text_of(tab, "h2") == "You can smell the sea."
+}
+
+// A life makes these moves only once, so the model above may not meet them in a hurry.
+test "a quick press doesn't take you to a lake or out to sea, or even ask" {
+  set_time_limit(120s)
+  (lakes, button) = each((0, "#sail"), (1, "#sail"), (1, ".lake-choice"))
+  tab = open_after(moves_until(74, :toil, List.filled(lakes, :school)))
+  means = each(Means.all)
+  press_by(tab, means, busy)
+  wait(400ms)
+  drum(tab, means, css(button), 4)
+  expect text_of(tab, "h2") == "You can smell the sea." and tab.count(css("dialog")) == 0
+  wait(500ms)
+  press_by(tab, means, css(button))
+  expect tab.is_visible(css(if lakes == 0 { "#shore" } else { "dialog" }))
+}
+
+test "a quick press doesn't start a life, or decide its first year" {
+  set_time_limit(120s)
+  means = each(Means.all)
+  tab = open_after(moves_until(75, :toil, []))
+  press_by(tab, means, css("#sail"))
+  drum(tab, means, "Live again", 4)
+  expect tab.is_visible(css("#shore")) and tab.count(css("dialog")) == 0
+  tab.click("Start over")
+  tab.click("Give it up")
+  drum(tab, means, "Set off", 4)
+  wait(500ms)
+  press_by(tab, means, "Set off")
+  drum(tab, means, busy, 4)
+  expect text_of(tab, "h2") == "Age 9"
+}
+
+// The last spark goes at 71, and the choices are drawn afresh under the pointer.
+test "a run through dull years goes on when the spark runs out" {
+  tab = open_after(moves_until(70, :toil, [:committees]))
+  drum(tab, each(Means.all), busy, 4)
+  expect text_of(tab, "h2, #spark") == "Age 73 | Spark: 0 of 12"
 }
