@@ -3,7 +3,7 @@ import ./bends { Bend }
 import ./habits { Habit }
 import ./life { Move }
 import ./lives { moves_until }
-import ./tabs { choose, open_after, text_of }
+import ./tabs { choose, click_slowly, open_after, pause, text_of }
 
 with test_tabs
 
@@ -82,6 +82,7 @@ test "a run of quick clicks goes through dull years, but not through an eventful
   tab.double_click(css("[data-habit=toil]"))
   expect text_of(tab, "h2") == "Age 14"
   choose(tab, "toil")
+  pause()
   tab.double_click(css("[data-habit=toil]"))
   expect text_of(tab, "h2") == "Age 16"
 }
@@ -118,8 +119,8 @@ test "each life gets its own seed" {
   first = tab.stored(:local, "life")
   tab.click("Start over")
   tab.click("Give it up")
-  tab.click("Set off")
-  expect tab.stored(:local, "life") != first
+  click_slowly(tab, "Set off")
+  expect text_of(tab, "h2") == "Age 9" and tab.stored(:local, "life") != first
 }
 
 test "two tabs share one life" {
@@ -183,23 +184,23 @@ test "a whole life can be played from the first screen to the sea, skipping ever
   tab.click("Visit Waiting Rooms")
   tab.click("Walk back")
   expect tab.count(css(".diary li")) == 11 and tab.count(css(".you-said")) == 3
-  tab.click("Sail out to sea")
+  click_slowly(tab, "Sail out to sea")
   expect text_of(tab, "h2") == "Would like that noted. Present on and off."
 }
 
 fn skip_and_bluff(tab: BrowserTab) {
-  tab.click(css("#pinch"))
+  click_slowly(tab, css("#pinch"))
   wait(3s)
   for _ in 0..3 {
-    tab.click(css("#onward"))
-    tab.click(css(".answer:first-child"))
+    click_slowly(tab, css("#onward"))
+    click_slowly(tab, css(".answer:first-child"))
   }
 
-  tab.click("Back to the river")
+  click_slowly(tab, "Back to the river")
 }
 
 fn go_round(tab: BrowserTab, years: Int) {
-  tab.click(css("#go-round"))
+  click_slowly(tab, css("#go-round"))
   for _ in 0..years { choose(tab, "bristle") }
 }
 

@@ -263,6 +263,16 @@ pub fn Life.can_choose(self, habit: Habit) -> Bool {
   @stage is :living and (@spark > 0 or habits.is_well_worn(@practice(), habit))
 }
 
+// Whether the last move lived a dull year, and the next can only live another. In a bend's first
+// year, the last move was to go round.
+pub fn Life.can_hurry(self) -> Bool {
+  @stage is :living
+    and @age() > first_age
+    and bends.starting_at(@age()) is none
+    and script.episode_at(@age() - 1) is none
+    and script.episode_at(@age()) is none
+}
+
 fn Life.choose(edit self, habit: Habit) -> Bool {
   if not @can_choose(habit) { return false }
   if script.episode_at(@age()) is some(episode) {

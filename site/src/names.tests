@@ -8,7 +8,7 @@ import ./lives { moves_until }
 import ./past { Year, first_age }
 import ./people { Cast, Person }
 import ./story/script
-import ./tabs { open_after, text_of }
+import ./tabs { click_slowly, open_after, text_of }
 
 // The words of a year that the page fills a name into.
 fn filled_words(age: Int, habit: Habit) -> List<Text> {
@@ -52,7 +52,7 @@ test "a kitchen's notes, questions and true stories name the person you married"
   tab.click(css("#onward"))
   expect text_of(tab, "#question")
     == "“Marit wants me to babysit, because of some promise of yours. What was it?”"
-  tab.click("Admit that you don’t remember")
+  click_slowly(tab, "Admit that you don’t remember")
   expect text_of(tab, ".truth").contains("over a basket of washing, Marit asks when")
   expect text_of(tab, ".truth").ends_with("every midwinter. Marit calls your bluff.")
 }

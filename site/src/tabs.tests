@@ -1,6 +1,6 @@
 // Opens the page partway through a life.
 import json
-import test_tabs { BrowserTab, css, open_blank_tab }
+import test_tabs { BrowserTab, css, open_blank_tab, wait }
 import ./draw/curve { Point }
 import ./life { Move }
 
@@ -16,7 +16,15 @@ pub fn save_of(moves: [Move], seed: Int = 1) -> Text {
   `{"seed":` + "{seed}" + `,"moves":` + json.encode(moves.list()) + "}"
 }
 
-pub fn choose(tab: BrowserTab, habit: Str) { tab.click(css("[data-habit={habit}]")) }
+// Waits for long enough that the next press isn't a quick one.
+pub fn pause() { wait(500ms) }
+
+pub fn click_slowly(tab: BrowserTab, target: Str) {
+  pause()
+  tab.click(target)
+}
+
+pub fn choose(tab: BrowserTab, habit: Str) { click_slowly(tab, css("[data-habit={habit}]")) }
 
 pub fn text_of(tab: BrowserTab, selector: Str) -> Text { tab.texts(css(selector)).join(" | ") }
 

@@ -7,7 +7,7 @@ import ../life { Move, replay }
 import ../lives { moves_until }
 import ../people { Person }
 import ../story/script
-import ../tabs { color_on, open_after, text_of }
+import ../tabs { click_slowly, color_on, open_after, text_of }
 import ./room
 
 data Coat { wearer: Text, red: Int, green: Int, blue: Int }
@@ -55,7 +55,7 @@ test "whoever is drawn in a photograph is on its note, and catches a false story
   set_time_limit(120s)
   tab = open_after(pinching(each(Bend.all)) + photos.map(photo => Move.look(photo)), seed: seed)
   for i, photo in photos {
-    tab.click(css("#onward"))
+    click_slowly(tab, css("#onward"))
     wait(200ms)
     asker = wearer_at(tab, 126.0, 420.0, 0) else panic("someone is in the doorway")
     expect text_of(tab, "h2") == "{asker} asks"
@@ -67,7 +67,7 @@ test "whoever is drawn in a photograph is on its note, and catches a false story
     note = tab.texts(css(".hints small"))[i]
     expect note == "Aged {age}, with {others.join(" and ")}. On the back:"
 
-    tab.click("“{script.answer_at(age, :roam)}”")
+    click_slowly(tab, "“{script.answer_at(age, :roam)}”")
     verdict = if others.has(asker) { "knows better" } else { "believes you" }
     expect text_of(tab, "h2") == "{asker} {verdict}."
   }

@@ -7,6 +7,7 @@ import ../game
 import ../story/script
 import ./diary { Diary }
 import ./frames
+import ./move_button { MoveButton }
 
 pub view ShorePicture() {
   fn animate(canvas: HTMLCanvasElement) {
@@ -39,7 +40,7 @@ pub view EndingPanel() {
   <p class="prompt" id="company">{farewell()}</p>
   <Tally/>
   <button class="onward" on.click={@is_reading = true}>"Read what you remember"</button>
-  <button class="primary onward" on.click={game.set_off()}>"Live again"</button>
+  <MoveButton class="primary onward" on.press={game.set_off()}>"Live again"</MoveButton>
   if @is_reading {
     <dialog.Dialog class="memoir" aria-label="What you remember" on.close={@is_reading = false}>
       <Diary years={game.life.diary()} label="The years that you remember"/>

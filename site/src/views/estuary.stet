@@ -2,17 +2,18 @@
 import ../bends { Bend }
 import ../game
 import ./diary { Diary }
+import ./move_button { MoveButton }
 
 pub view EstuaryPanel() {
   if game.life.visited_lake is some(bend) { <Lake bend={bend}/> } else { <LakeChoice/> }
-  <button
+  <MoveButton
     class="onward"
     class.primary={not game.life.can_visit_a_lake()}
     id="sail"
-    on.click={await sail()}
+    on.press={await sail()}
   >
     "Sail out to sea"
-  </button>
+  </MoveButton>
 }
 
 view LakeChoice() {
@@ -32,9 +33,9 @@ view LakeChoice() {
   </p>
   <div class="choices">
     for bend in game.life.lakes {
-      <button class="plain choice lake-choice" on.click={await visit(bend)}>
+      <MoveButton class="plain choice lake-choice" on.press={await visit(bend)}>
         <span>{bend.title}</span><small>{bend.ages()}</small>
-      </button>
+      </MoveButton>
     }
   </div>
 }

@@ -2,7 +2,7 @@ import test_tabs { BrowserTab, css, wait }
 import ../draw/curve { at }
 import ../habits { Habit }
 import ../lives { moves_until }
-import ../tabs { color_on, is_over, open_after, text_of }
+import ../tabs { click_slowly, color_on, is_over, open_after, text_of }
 
 with test_tabs
 
@@ -56,7 +56,7 @@ test "a photograph draws the people that its note names, and the doorway draws w
   expect text_of(tab, ".hints small") == "Aged 21, with Otto and Wren. On the back:"
   expect coat_in_left_photo(tab, 305.0) == "green" and coat_in_left_photo(tab, 351.0) == "pink"
   tab.click("Admit that you don’t remember")
-  tab.click(css("#onward"))
+  click_slowly(tab, css("#onward"))
   wait(200ms)
   expect text_of(tab, "h2") == "Otto asks"
   expect color_on(tab, "#kitchen", at(126.0, 420.0)) == otto_green

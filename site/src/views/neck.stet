@@ -5,6 +5,7 @@ import ../habits { Habit }
 import ../pinching
 import ../story/script
 import ./habit_tag { in_words }
+import ./move_button { MoveButton }
 import ./year { LastYear }
 
 pub view NeckPanel(bend: Bend) {
@@ -19,18 +20,18 @@ pub view NeckPanel(bend: Bend) {
     "{bend.length()} years: {@dull} dull ones, and {bend.length() - @dull} that people will remember."
   </p>
   <div class="choices">
-    <button class="plain choice large" id="go-round" autofocus on.click={game.play(:go_round)}>
+    <MoveButton class="plain choice large" id="go-round" autofocus on.press={game.play(:go_round)}>
       <strong>"Go the long way round"</strong>
       <small>
         "Choose every year yourself. The dull ones cost {@dull} spark, and you have {game.life.spark}."
       </small>
-    </button>
-    <button class="plain choice large" id="pinch" on.click={pinching.cut()}>
+    </MoveButton>
+    <MoveButton class="plain choice large" id="pinch" on.press={pinching.cut()}>
       <strong>"Pinch it off"</strong>
       <small>
         "Wake up at {bend.to} with all your spark, and some explaining to do. The other you will get by on {autopilot_habits()}."
       </small>
-    </button>
+    </MoveButton>
   </div>
 }
 

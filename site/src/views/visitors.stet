@@ -7,6 +7,7 @@ import ../story/script
 import ./diary { Account }
 import ./habit_tag { in_words }
 import ./hearts { Hearts }
+import ./move_button { MoveButton }
 
 pub view VisitorsPanel(kitchen: Kitchen, bend: Bend) {
   if kitchen.question() is some(question) {
@@ -22,14 +23,14 @@ pub view VisitorsPanel(kitchen: Kitchen, bend: Bend) {
 
   left = kitchen.visitors_left()
 
-  <button
+  <MoveButton
     class="primary onward"
     id="onward"
     autofocus={not kitchen.exchanges.is_empty()}
-    on.click={game.play(if left > 0 { :open_door } else { :leave_kitchen })}
+    on.press={game.play(if left > 0 { :open_door } else { :leave_kitchen })}
   >
     if left > 0 { "Answer the door ({left} waiting)" } else { "Back to the river" }
-  </button>
+  </MoveButton>
 }
 
 view Arrival(kitchen: Kitchen, bend: Bend) {
@@ -60,13 +61,13 @@ view Asking(question: Question) {
   </p>
   <div class="choices" role="group" aria-labelledby="question">
     for i, habit in question.answers key i {
-      <button class="plain choice answer" on.click={game.play(:reply(:bluff(habit)))}>
+      <MoveButton class="plain choice answer" on.press={game.play(:reply(:bluff(habit)))}>
         {quoted(question.age, habit)}
-      </button>
+      </MoveButton>
     }
-    <button class="plain choice own-up" on.click={game.play(:reply(:own_up))}>
+    <MoveButton class="plain choice own-up" on.press={game.play(:reply(:own_up))}>
       "Admit that you don’t remember"
-    </button>
+    </MoveButton>
   </div>
   <p class="note">
     "A story that goes down well wins a heart, and being caught costs two. Admitting it costs nothing. You can still look around."

@@ -4,7 +4,7 @@ import ../dice { Seed }
 import ../habits { Habit }
 import ../life { Move, replay }
 import ../lives { moves_until }
-import ../tabs { open_after, save_of, text_of }
+import ../tabs { click_slowly, open_after, pause, save_of, text_of }
 
 with test_tabs
 
@@ -14,8 +14,8 @@ with test_tabs
 fn arrive() -> BrowserTab { open_after(moves_until(20, :toil, []) + [:pinch], seed: 0) }
 
 fn tell(tab: BrowserTab, answer: Str) {
-  tab.click(css("#onward"))
-  tab.click(answer)
+  click_slowly(tab, css("#onward"))
+  click_slowly(tab, answer)
 }
 
 const admit = "Admit that you don’t remember"
@@ -25,7 +25,7 @@ test "the true story wins a heart" {
   expect text_of(tab, ".people .hearts") == "♥♥♥♡♡ | ♥♥♥♡♡ | ♥♥♡♡♡ | ♥♥♡♡♡"
   tab.click("Answer the door (3 waiting)")
   expect text_of(tab, "#question").contains("what did we shake hands on?")
-  tab.click("“My Saturdays, for the pie shop.”")
+  click_slowly(tab, "“My Saturdays, for the pie shop.”")
   expect text_of(tab, "h2") == "Otto is touched."
   expect text_of(tab, ".reaction .hearts") == "♥♥♥♥♡"
 }
@@ -47,9 +47,9 @@ test "someone who isn't in the photograph believes a false story, and gives noth
   expect not text_of(tab, ".hints small").contains("Wren")
   tell(tab, admit)
   expect text_of(tab, "h2") == "Otto sighs." and text_of(tab, ".reaction .hearts") == "♥♥♥♡♡"
-  tab.click(css("#onward"))
+  click_slowly(tab, css("#onward"))
   expect text_of(tab, "#question").contains("Pike won’t say good morning to you.")
-  tab.click("“My brass band played in the shed.”")
+  click_slowly(tab, "“My brass band played in the shed.”")
   expect text_of(tab, "h2") == "Wren believes you." and tab.count(css(".truth")) == 0
   expect text_of(tab, ".reaction .hearts") == "♥♥♥♥♡"
 }
@@ -75,7 +75,7 @@ test "you find out whom you married once you leave the kitchen" {
   tab = arrive()
   for _ in 0..3 { tell(tab, admit) }
   expect text_of(tab, "h2") == "Otto shrugs." and not tab.screen().contains("Callum")
-  tab.click("Back to the river")
+  click_slowly(tab, "Back to the river")
   expect text_of(tab, "h2") == "The Small Hours" and text_of(tab, ".people").contains("Callum")
 }
 
@@ -89,7 +89,11 @@ test "holding Enter down makes just one move" {
   tab = open_after([])
   tab.focus(css("[data-habit=please]"))
   tab.key_down("enter")
-  for _ in 0..5 { tab.key_repeat("enter") }
+  for _ in 0..5 {
+    pause()
+    tab.key_repeat("enter")
+  }
+
   expect text_of(tab, "h2") == "Age 10"
 }
 
@@ -105,16 +109,16 @@ test "each question has its topic, and each reaction repeats your words and says
   tab = arrive()
   tab.click(css("#onward"))
   expect text_of(tab, ".eyebrow") == "What you promised · aged 21"
-  tab.click("“My savings, for the pie shop.”")
+  click_slowly(tab, "“My savings, for the pie shop.”")
   expect text_of(tab, ".said") == "“My savings, for the pie shop.”"
   expect text_of(tab, ".prompt").contains("Otto was there")
-  tab.click(css("#onward"))
+  click_slowly(tab, css("#onward"))
   expect text_of(tab, ".eyebrow") == "Why the neighbor is cold · aged 23"
-  tab.click("“My bonfire ruined the lawn.”")
+  click_slowly(tab, "“My bonfire ruined the lawn.”")
   expect text_of(tab, ".prompt") == "Wren wasn’t there, and goes away happy. It may even be true."
-  tab.click(css("#onward"))
+  click_slowly(tab, css("#onward"))
   expect text_of(tab, ".eyebrow") == "Whom you married · aged 25"
-  tab.click(admit)
+  click_slowly(tab, admit)
   expect text_of(tab, ".said") == "“I’m sorry. I was miles away.”"
   expect text_of(tab, ".prompt").starts_with("Otto wasn’t there")
 }

@@ -1,5 +1,6 @@
 // The first screen.
 import ../game
+import ./move_button { MoveButton }
 
 pub view WelcomePanel() {
   <hgroup>
@@ -19,5 +20,5 @@ pub view WelcomePanel() {
     </li>
   </ol>
   <p>"Try to reach the sea with someone there to wave you off."</p>
-  <button class="primary onward" on.click={game.set_off()}>"Set off"</button>
+  <MoveButton class="primary onward" on.press={game.set_off()}>"Set off"</MoveButton>
 }

@@ -5,17 +5,13 @@ import ../habits { Habit }
 import ../life { most_fondness }
 import ../story/script
 import ./habit_tag { HabitTag }
+import ./move_button { MoveButton }
 
 pub view YearPanel() {
   live age = game.life.age()
   live is_dull = script.episode_at(@age) is none
   live place = bends.holding(@age)?.title else "Childhood"
   live in_focus = habit_to_focus()
-
-  // You can click through dull years as fast as you like, but the run stops when something happens.
-  fn choose(habit: Habit, click: PointerEvent) {
-    if @is_dull or click.click_count <= 1 { game.play(:choose(habit)) }
-  }
 
   <LastYear/>
   <hgroup>
@@ -30,16 +26,16 @@ pub view YearPanel() {
   // The last spark may disable the choice that has the focus, so the key has autofocus run again.
   <div class="choices" key={game.life.spark == 0}>
     for habit in Habit.all {
-      <button
+      <MoveButton
         class="plain choice"
         data-habit={habit.name}
         autofocus={habit == @in_focus}
         disabled={not game.life.can_choose(habit)}
-        on.click={choose(habit, event)}
+        on.press={game.play(:choose(habit))}
       >
         <span>{script.choice_at(@age, habit)}</span>
         <HabitTag habit={habit}/>
-      </button>
+      </MoveButton>
     }
   </div>
   <p class="note" id="stakes" class.worn-out={game.life.spark == 0}>{stakes(@age)}</p>

@@ -1,7 +1,7 @@
 import test_tabs { css }
 import ../habits { Habit }
 import ../lives { moves_until }
-import ../tabs { open_after, save_of, text_of }
+import ../tabs { open_after, pause, save_of, text_of }
 
 with test_tabs
 
@@ -29,6 +29,7 @@ test "after any choice the keyboard is on an open one, and on the same one if th
       moves = moves_until(28, usual, []) + [:choose(second), :choose(second)]
       tab.store(:local, "life", save_of(moves))
       choice = css("[data-habit={pressed.name}]")
+      pause()
       tab.press_in(choice, "enter")
       expect text_of(tab, "#spark") == "Spark: 0 of 12"
       expect tab.count(css(".choice:focus:enabled")) == 1
