@@ -188,3 +188,22 @@ test "a run through dull years goes on when the spark runs out" {
   drum(tab, each(Means.all), busy, 4)
   expect text_of(tab, "h2, #spark") == "Age 73 | Spark: 0 of 12"
 }
+
+// The last spark went at 30, so at 31 only the usual choice is left.
+test "a press on a choice that's grayed out keeps a run going" {
+  tab = open_after(moves_until(31, :toil, []))
+  expect tab.is_disabled(css(".choice:first-child"))
+  is_finger = each(false, true)
+  if is_finger {
+    tab.finger_down(css(".choices"), 20.0, 20.0)
+    tab.finger_up()
+  } else {
+    tab.point_at(css(".choices"), 20.0, 20.0)
+    tab.pointer_down()
+    tab.pointer_up()
+  }
+
+  wait(200ms)
+  tab.click(busy)
+  expect text_of(tab, "h2") == "Age 31"
+}

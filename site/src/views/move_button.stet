@@ -7,23 +7,34 @@ const pause = 500ms
 // When any of these buttons was last pressed, whether or not that made a move.
 var last_press: Duration? = none
 
-pub view MoveButton(on.press, children: view(), ...button) {
+pub view MoveButton(on.press, is_disabled: Bool = false, children: view(), ...button) {
+  // A disabled button hears no click, but a press on it still keeps a run going.
   <button
+    disabled={is_disabled}
     data-allow-double-press={if in_a_run.running { some("") } else { none }}
-    on.click={if is_heeded(event) { await on.press() }}
+    on.click={if heed(event) { await on.press() }}
+    on.pointerup={if is_disabled { note(event) }}
     ...
   >
     children()
   </button>
 }
 
-fn is_heeded(press: PointerEvent) -> Bool {
-  // A busy page may hear a press late, so this goes by when it was made.
-  time = Duration.from_ms(press.time_stamp.round().to_int_clamped())
-  is_quick = @last_press is some(last) and time - last < pause
-  @last_press = time
-  in_a_run()
+// Notes a press, and returns whether it may act.
+fn heed(press: PointerEvent) -> Bool {
+  is_quick = @last_press is some(last) and time_of(press) - last < pause
+  note(press)
   not is_quick or game.life.can_hurry()
+}
+
+fn note(press: PointerEvent) {
+  @last_press = time_of(press)
+  in_a_run()
+}
+
+// A busy page may hear a press late, so this goes by when it was made.
+fn time_of(press: PointerEvent) -> Duration {
+  Duration.from_ms(press.time_stamp.round().to_int_clamped())
 }
 
 // Stet drops the second half of a double click if the first put a new button under it. We have to

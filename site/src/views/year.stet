@@ -30,7 +30,7 @@ pub view YearPanel() {
         class="plain choice"
         data-habit={habit.name}
         autofocus={habit == @in_focus}
-        disabled={not game.life.can_choose(habit)}
+        is_disabled={not game.life.can_choose(habit)}
         on.press={game.play(:choose(habit))}
       >
         <span>{script.choice_at(@age, habit)}</span>
