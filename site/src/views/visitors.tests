@@ -151,3 +151,14 @@ test "each kitchen names just the habits that its lake turns out to hold" {
     }
   }
 }
+
+test "Otto asks about the tonsils in words that suit him, whether or not he heard the promise" {
+  (seed, verdict) = each((1, "Otto believes you."), (2, "Otto knows better."))
+  tab = open_after(moves_until(12, :toil, []) + [:pinch], seed: seed)
+  tab.click(css("#onward"))
+  expect text_of(tab, "h2") == "Otto asks"
+  expect text_of(tab, "#question")
+    == "“You made Wren a promise, the night before her tonsils. Go on, let’s hear it.”"
+  click_slowly(tab, "“A trip to the mountains, by tandem.”")
+  expect text_of(tab, "h2") == verdict
+}
