@@ -170,6 +170,20 @@ test "nobody who can catch a bluff pleads ignorance, or is said to have been els
   }
 }
 
+// Asking for a fact sounds like not knowing it, but anyone may ask to have a story told.
+const invitations = ["let’s hear", "let’s have", "tell ", "out loud", "start from the beginning"]
+const secondhand = ["says", "said", "told me", "i hear", "on earth", "remind me", "what happened"]
+
+test "whoever a year isn't about invites you to tell it, and nothing that they say is secondhand" {
+  age = each(mystery_ages())
+  subject = script.episode_at(age)?.subject else panic("it's eventful")
+  for asker in people.known_at(age).filter(person => person != subject) {
+    question = script.question_at(age, asker).lower_ascii()
+    expect invitations.any(phrase => question.contains(phrase))
+    expect secondhand.filter(phrase => question.contains(phrase)) == []
+  }
+}
+
 test "a careful player is never led to a false story" (
   childhood: (Habit, Habit, Habit),
   searched: List<Spot>,
