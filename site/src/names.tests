@@ -51,7 +51,7 @@ test "a kitchen's notes, questions and true stories name the person you married"
   expect text_of(tab, ".hints p") == "Choosing a flat bit. Marit has the mallet."
   tab.click(css("#onward"))
   expect text_of(tab, "#question")
-    == "“Marit wants me to babysit, because of some promise of yours. What was it?”"
+    == "“I’m to babysit, so that you can keep your promise to Marit. My fee is to hear you say it out loud.”"
   click_slowly(tab, "Admit that you don’t remember")
   expect text_of(tab, ".truth").contains("over a basket of washing, Marit asks when")
   expect text_of(tab, ".truth").ends_with("every midwinter. Marit calls your bluff.")

@@ -80,7 +80,7 @@ const anniversary = Episode {
   mystery: Mystery {
     topic: :promise,
     question: "You made me a promise over the washing. I’d like to hear you say it again.",
-    gossip: "$spouse wants me to babysit, because of some promise of yours. What was it?",
+    gossip: "I’m to babysit, so that you can keep your promise to $spouse. My fee is to hear you say it out loud.",
     dutiful_photo: photo(:party, "Trying on the shoes. The rose was $spouse’s idea."),
     wayward_photo: photo(:hills, "Choosing a flat bit. $spouse has the mallet."),
     easygoing_keepsake: "A babysitter’s quote, with a discount for fifty-two bookings.",
@@ -116,7 +116,7 @@ const boundary = Episode {
   mystery: Mystery {
     topic: :feud,
     question: "You’ll have noticed how much light you get these days. Would you care to say why?",
-    gossip: "Pike turns his back when you go into the garden. Why is that?",
+    gossip: "Pike turns his back when you go into the garden. Let’s hear how you tell that one.",
     dutiful_photo: photo(:garden, "September. Pike, with nothing to bottle."),
     wayward_photo: photo(
       :town,

@@ -42,7 +42,7 @@ const leaving_home = Episode {
   mystery: Mystery {
     topic: :family,
     question: "I still have what you gave me on the day I left. Do you remember that day?",
-    gossip: "Where was it that Nell went off to? And what did you send her away with?",
+    gossip: "Tell the one about where Nell went off to, and what you sent her away with. I’ve brought a hanky.",
     dutiful_photo: photo(:town, "Nell’s first day. The skeleton in the box is called Gerald."),
     wayward_photo: photo(:party, "Nell’s first day. The right way up, for once."),
     easygoing_keepsake: "A postcard from Nell: “Everyone here gets soup from me now.”",
@@ -78,7 +78,7 @@ const election = Episode {
   mystery: Mystery {
     topic: :feud,
     question: "Twenty years I waited for that election. Say what you did.",
-    gossip: "Pike has been calling you Brutus since the election. Why?",
+    gossip: "Pike has been calling you Brutus since the election. Let’s hear the case for the defense.",
     dutiful_photo: photo(:garden, "Election day. Pike, canvassing among the leeks."),
     wayward_photo: photo(:indoors, "Election day. Pike, canvassing the altos."),
     easygoing_keepsake: "A small gavel, with your initials on it.",
@@ -114,7 +114,7 @@ const ashes = Episode {
   mystery: Mystery {
     topic: :promise,
     question: "I think I’m ready now, about Mum. Will you still do what you said?",
-    gossip: "Wren still has that urn on her piano. What have you promised her that you’ll do?",
+    gossip: "Wren still has that urn on her piano. It might help to say your promise to her out loud.",
     dutiful_photo: photo(:garden, "This is the spot. You can still hear a pebble land."),
     wayward_photo: photo(:seaside, "This is the spot. Check which way the wind is blowing."),
     easygoing_keepsake: "The music for Mum’s favorite song, with the high note circled in dread.",

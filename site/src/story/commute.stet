@@ -47,7 +47,7 @@ const pet = Episode {
   mystery: Mystery {
     topic: :promise,
     question: "I was eight, and I got it in writing. What did you promise me?",
-    gossip: "Nell says that you owe her an animal. What were the terms?",
+    gossip: "You owe Nell an animal. Let’s hear you recite the terms.",
     dutiful_photo: photo(:garden, "Nell, throwing a stick for nobody. Just to be ready."),
     wayward_photo: photo(:hills, "Nell, learning some Spanish so that it will feel at home."),
     easygoing_keepsake: "A used cake candle, and a note in crayon: “STILL NOT THIS YEAR?”",
@@ -83,7 +83,7 @@ const parking = Episode {
   mystery: Mystery {
     topic: :feud,
     question: "My insurers would like your account of the parking incident. So would I.",
-    gossip: "Pike has put cones round his house. What was the parking incident?",
+    gossip: "Pike has put cones round his house. Let’s have your version of the parking incident.",
     dutiful_photo: photo(:town, "Pike at the bus stop, for the first time in his life."),
     wayward_photo: photo(:seaside, "Pike on holiday, in a boarding house, under protest."),
     easygoing_keepsake: "A bill for the hire of one winch and one diver.",
@@ -119,7 +119,7 @@ const holiday = Episode {
   mystery: Mystery {
     topic: :family,
     question: "That was the happiest fortnight of my life, in spite of everything. Which bit do you think of?",
-    gossip: "$spouse goes misty about that holiday of yours. What happened?",
+    gossip: "$spouse goes misty about that holiday. Go on, tell the story, and leave the disaster in.",
     dutiful_photo: photo(:indoors, "The holiday. $spouse’s old bedroom hasn’t changed a bit."),
     wayward_photo: photo(:snow, "The holiday. Melted cheese for the ninth night running."),
     easygoing_keepsake: "A lost property ticket, and a toothbrush bought in an emergency.",

@@ -40,7 +40,7 @@ const venture = Episode {
   mystery: Mystery {
     topic: :promise,
     question: "I hate to bring it up, partner, but what did we shake hands on?",
-    gossip: "Otto calls you his partner. What on earth did you promise him?",
+    gossip: "Otto calls you his partner. Let’s hear what you promised him, with a straight face.",
     dutiful_photo: photo(:town, "Otto outside the premises. Flour in his eyebrows already."),
     wayward_photo: photo(
       :hills,
@@ -79,7 +79,7 @@ const housewarming = Episode {
   mystery: Mystery {
     topic: :feud,
     question: "I’m still waiting for an apology for your housewarming. Do you even know what for?",
-    gossip: "Pike won’t say good morning to you. What happened at your housewarming?",
+    gossip: "Pike won’t say good morning to you. Let’s have your side of that housewarming.",
     dutiful_photo: photo(:garden, "The morning after. Pike, with a packet of grass seed."),
     wayward_photo: photo(:night, "Four in the morning. Pike, carrying his mower to safety."),
     easygoing_keepsake: "The mouthpiece of a trombone, in an envelope marked “YOURS, I BELIEVE.”",
@@ -115,7 +115,7 @@ const wedding = Episode {
   mystery: Mystery {
     topic: :wedding,
     question: "I’m addressing your anniversary card. Go on, whose name goes next to yours?",
-    gossip: "Someone is singing in your bath. Remind me whom you married?",
+    gossip: "Someone is singing in your bath. Go on, say out loud whom you married. I like to see you blush.",
     dutiful_photo: photo(
       :party,
       "The big day! Your other half is all confetti, apart from one ginger curl.",

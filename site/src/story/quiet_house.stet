@@ -42,7 +42,7 @@ const bypass = Episode {
   mystery: Mystery {
     topic: :promise,
     question: "Well, I pulled through. What did you say we’d do?",
-    gossip: "Otto says that your promise kept him alive. What was it?",
+    gossip: "Otto is looking well on that promise of yours. Let’s hear it, word for word.",
     dutiful_photo: photo(:garden, "Otto, home from hospital, and already collecting doors."),
     wayward_photo: photo(:hills, "Otto, home from hospital, breaking in his boots. ¡Vamos!"),
     easygoing_keepsake: "A round white cap with a ribbon, in your size.",
@@ -78,7 +78,7 @@ const hobby = Episode {
   mystery: Mystery {
     topic: :family,
     question: "I’m so glad about what we did with Nell’s room. Aren’t you? Say it.",
-    gossip: "There are noises coming from the back bedroom. What did you do with it?",
+    gossip: "That back bedroom is never quiet now. Go on, tell the story of what you did with it.",
     dutiful_photo: photo(:indoors, "The back bedroom, with clean towels and a rent book."),
     wayward_photo: photo(:night, "The back bedroom, from outside. No flash, as it upsets them."),
     easygoing_keepsake: "A slim book of verse, left on the landing.",
@@ -114,7 +114,7 @@ const parcel = Episode {
   mystery: Mystery {
     topic: :feud,
     question: "One sees a great deal from a ladder. Tell me what became of my parcel.",
-    gossip: "Pike has his post sent to the library now. What did you do with his parcel?",
+    gossip: "Pike has his post sent to the library now. Let’s have your side of the business with his parcel.",
     dutiful_photo: photo(:indoors, "Pike, beside a very small station at which nothing stops."),
     wayward_photo: photo(:garden, "Pike, and all that lettuce gone to seed."),
     easygoing_keepsake: "A strip of pink tickets, and a note: “Thanks for the super prize!”",

@@ -17,7 +17,8 @@ pub data Episode { subject: Person, prompt: Text, ways: PerHabit<Way>, mystery: 
 pub data Way { choice: Text, outcome: Text, answer: Text = "" }
 
 // What an episode leaves behind when it's skipped. The subject asks `question`, and anyone else
-// asks `gossip`.
+// asks `gossip`, whether they were there or not. So that invites the story, and neither admits to
+// knowing it nor pleads ignorance.
 pub data Mystery {
   topic: Topic,
   question: Text,

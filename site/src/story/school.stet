@@ -41,7 +41,7 @@ const tonsils = Episode {
   mystery: Mystery {
     topic: :promise,
     question: "You do remember what you promised me, the night before my tonsils?",
-    gossip: "What was it that you promised Wren, when she had her tonsils out?",
+    gossip: "You made Wren a promise, the night before her tonsils. Go on, let’s hear it.",
     dutiful_photo: photo(:indoors, "Wren, minus tonsils. Won’t let go of the bucket and spade."),
     wayward_photo: photo(:snow, "Wren, minus tonsils, practicing her yodel too soon."),
     easygoing_keepsake: "Two pairs of bicycle clips, one of them very small.",
@@ -77,7 +77,7 @@ const town_show = Episode {
   mystery: Mystery {
     topic: :feud,
     question: "I suppose you’ve forgotten what you did at the town show.",
-    gossip: "Pike has been icy with you since the town show. What did you do?",
+    gossip: "Pike has been icy with you since the town show. Come on, tell the story, and don’t spare yourself.",
     dutiful_photo: photo(:garden, "Show day. Pike, with his empty wheelbarrow."),
     wayward_photo: photo(:town, "Show day. Pike, with his empty hutch."),
     easygoing_keepsake: "A card from the vicarage: “So generous, and so unexpected!”",
@@ -113,7 +113,7 @@ const dance = Episode {
   mystery: Mystery {
     topic: :family,
     question: "The leavers’ dance! Go on, tell it again. Where did you end up?",
-    gossip: "Otto keeps laughing about the leavers’ dance. Where did you end up?",
+    gossip: "One mention of the leavers’ dance, and Otto is helpless. Tell the part about where you ended up.",
     dutiful_photo: photo(:party, "The leavers’ dance. Six hours on that parquet!"),
     wayward_photo: photo(:night, "The leavers’ dance. That’s a chimney, not a guest."),
     easygoing_keepsake: "A pressed carnation, and a note: “Otto says we have the same ears. Write to me?”",

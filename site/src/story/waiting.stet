@@ -44,7 +44,7 @@ const grandchild = Episode {
   mystery: Mystery {
     topic: :promise,
     question: "He’s old enough now. What was it that you promised to do for him?",
-    gossip: "Nell’s boy says that you’ve promised him something. What is it?",
+    gossip: "You made Nell a promise for that boy of hers. Say it out loud, so that I can hold you to it.",
     dutiful_photo: photo(:indoors, "The new grandson. He’s already heard the one about the ladle."),
     wayward_photo: photo(:seaside, "The new grandson, being introduced to a heron."),
     easygoing_keepsake: "A small boy’s napkin ring, and a standing order for a weekly roast.",
@@ -80,7 +80,7 @@ const last_quarrel = Episode {
   mystery: Mystery {
     topic: :feud,
     question: "You took advantage of a man who was inspecting his path. Admit it.",
-    gossip: "Pike says that you behaved outrageously after his fall. What did you do?",
+    gossip: "Pike has got over his fall, but not over what you did about it. Go on, tell it your way.",
     dutiful_photo: photo(:indoors, "Pike, convalescing. Says that he is sick of leek and potato."),
     wayward_photo: photo(:night, "Taken by the ambulance driver, who had expected only one."),
     easygoing_keepsake: "A note from Pike: “I will thank you not to use that word. We are ACQUAINTED.”",
@@ -116,7 +116,7 @@ const long_married = Episode {
   mystery: Mystery {
     topic: :family,
     question: "I asked you which day you’d keep. Tell me again. I like to hear it.",
-    gossip: "$spouse asked you to pick one day out of all of them. What happened?",
+    gossip: "One day to keep, out of all your years with $spouse. Tell the story of the one you chose, and what came next.",
     dutiful_photo: photo(
       :party,
       "Forty-eight years. We got out the old outfits, and they nearly did up.",
