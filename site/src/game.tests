@@ -31,6 +31,17 @@ test "giving up one life doesn't erase the next, which another tab has begun" {
   expect text_of(second, "h2") == "Age 10"
 }
 
+test "a yes to living again doesn't erase a life that another tab has begun meanwhile" {
+  first = open_after(moves_until(75, :toil, []) + [:sail])
+  first.click("Live again")
+  second = open_tab("/")
+  second.click("Live again")
+  second.click("Begin a new life")
+  for _ in 0..2 { choose(second, "roam") }
+  first.click("Begin a new life")
+  expect text_of(first, "h2") == "Age 11" and text_of(second, "h2") == "Age 11"
+}
+
 // A control on the screen that `shown` leads to. Its move would also be allowed after `later`.
 data Press { shown: List<Move>, control: Text, later: List<Move> }
 

@@ -1,10 +1,10 @@
-import test_tabs { css, wait }
+import test_tabs { BrowserTab, css, wait }
 import ../bends { Bend }
 import ../draw/curve { at }
 import ../draw/shore
 import ../life { Move }
 import ../lives { moves_until }
-import ../tabs { color_on, open_after, text_of }
+import ../tabs { click_slowly, color_on, open_after, text_of }
 
 with test_tabs
 
@@ -67,8 +67,41 @@ test "the tally counts each kind of reply, and a visited lake doesn't count as l
   expect ages == List.filled_by(55, i => "Age {9 + i}")
 }
 
-test "living again starts from nothing" {
-  tab = open_after(moves_until(75, :toil, []) + [:sail])
+fn at_sea() -> BrowserTab {
+  open_after(moves_until(75, :toil, [:baby]) + [:visit_lake(:baby), :sail])
+}
+
+fn ending_and_diary(tab: BrowserTab) -> (Text, List<Text>) {
+  ending = text_of(tab, ".panel, .standing")
+  tab.click("Read what you remember")
+  diary = tab.texts(css(".diary li"))
+  tab.click("Close")
+  (ending, diary)
+}
+
+test "living again asks first, and declining keeps the ending and the diary" {
+  tab = at_sea()
+  before = ending_and_diary(tab)
+  expect before.1.size == 66
   tab.click("Live again")
+  expect text_of(tab, "dialog").contains("diary will go")
+
+  // Enter declines too, so that pressing it twice erases nothing.
+  match each("click", "escape", "enter") {
+    "click" => tab.click("Cancel")
+    key => tab.press(key)
+  }
+
+  expect ending_and_diary(tab) == before
+  tab.reload()
+  expect ending_and_diary(tab) == before
+}
+
+test "living again starts from nothing" {
+  tab = at_sea()
+  tab.click("Live again")
+  tab.click("Cancel")
+  click_slowly(tab, "Live again")
+  tab.click("Begin a new life")
   expect text_of(tab, "h2") == "Age 9" and text_of(tab, ".habits .times") == "0 | 0 | 0 | 0"
 }
