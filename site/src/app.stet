@@ -14,6 +14,13 @@ import ./views/visitors { VisitorsPanel }
 import ./views/welcome { WelcomePanel }
 import ./views/year { YearPanel }
 
+// No life is erased without your saying yes to a warning, and there's no other way to save.
+claim before game.save(shown, next) {
+  not game.erases(shown, next) or dialog.confirm(is_destructive: true) returned true
+}
+
+claim never uses Storage.set except [game.save]
+
 view Page() {
   <main class="light game" on.keydown={ignore_held_enter(event)}>
     <header>

@@ -7,7 +7,7 @@ import ./dice { Seed }
 import ./life { Move, replay }
 
 // There's no seed until you set off.
-data Saved { seed: Seed? = none, moves: List<Move> = [] }
+pub data Saved { seed: Seed? = none, moves: List<Move> = [] }
 Saved is Json
 
 live saved = storage.slot("life", Saved {})
@@ -16,22 +16,29 @@ pub live seed = @saved.value.seed
 pub live life = replay(@seed else 0, @saved.value.moves)
 pub live cast = @life.cast()
 
-pub fn set_off() { save(Saved { seed: Seed(Random.below(1_000_000_000)) }) }
+pub fn set_off() {
+  save(@saved.value, Saved { seed: Seed(Random.below(1_000_000_000)) })
+}
 
-pub fn forget() { save(Saved {}) }
+pub fn forget() { save(@saved.value, Saved {}) }
 
 pub fn play(move: Move) {
   var trial = copy @life
   if trial.make(move) {
-    save(Saved { ..@saved.value, moves: @saved.value.moves + [move] })
+    shown = copy @saved.value
+    save(shown, Saved { ..shown, moves: shown.moves + [move] })
   }
 }
 
 // Every change is saved here. A tab that was frozen may have missed another's moves, and then its
 // press was meant for a screen that's gone, so it only catches up.
-fn save(next: Saved) {
-  shown = copy @saved.value
+fn save(take shown: Saved, next: Saved) {
   @saved.change(newest => if newest == shown { newest = copy next })
+}
+
+// Whether saving `next` in place of `shown` would lose a life, or any of its moves.
+pub spec fn erases(shown: Saved, next: Saved) -> Bool {
+  shown.seed is not none and not (next.seed == shown.seed and next.moves.starts_with(shown.moves))
 }
 
 // Asks before a step that can't be undone. A yes doesn't count if another tab has changed the life
