@@ -16,8 +16,21 @@ pub live seed = @saved.value.seed
 pub live life = replay(@seed else 0, @saved.value.moves)
 pub live cast = @life.cast()
 
+// Begins a life, and asks first if there's one to erase.
 pub fn set_off() {
-  save(@saved.value, Saved { seed: Seed(Random.below(1_000_000_000)) })
+  shown = copy @saved.value
+  if shown.seed is not none {
+    is_sure = await confirm(
+      "Live again?",
+      accept: "Begin a new life",
+      detail: "This life and its diary will go, and you can’t come back to them.",
+      is_destructive: true,
+    )
+
+    if not is_sure { return }
+  }
+
+  save(shown, Saved { seed: Seed(Random.below(1_000_000_000)) })
 }
 
 pub fn forget() { save(@saved.value, Saved {}) }

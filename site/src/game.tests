@@ -21,11 +21,21 @@ test "setting off in a tab that has fallen behind doesn't erase a life" {
   expect text_of(tab, "h2") == "Age 60"
 }
 
+test "living again in a tab that has fallen behind doesn't erase a life, and the tab catches up" {
+  tab = open_after(moves_until(75, :toil, []) + [:sail])
+  tab.store(:local, "life", save_of(moves_until(60, :roam, [])), is_heard: false)
+  tab.click("Live again")
+  tab.click("Begin a new life")
+  expect text_of(tab, "h2") == "Age 60"
+  expect tab.stored(:local, "life") == save_of(moves_until(60, :roam, []))
+}
+
 test "giving up one life doesn't erase the next, which another tab has begun" {
   first = open_after(moves_until(75, :toil, []) + [:sail])
   first.click("Start over")
   second = open_tab("/")
   second.click("Live again")
+  second.click("Begin a new life")
   choose(second, "roam")
   first.click("Give it up")
   expect text_of(second, "h2") == "Age 10"
@@ -68,7 +78,6 @@ fn presses() -> List<Press> {
     from_a_neck([:pinch, :open_door], css(".own-up")),
     from_a_neck([Move.pinch] + answered, "Back to the river"),
     Press { shown: estuary, control: css("#sail"), later: other_estuary },
-    Press { shown: estuary + [:sail], control: "Live again", later: other_estuary },
   ]
 }
 
@@ -92,12 +101,14 @@ test "an answer to a question saves nothing if the life has changed since it was
     ("Start over", "Give it up"),
     ("Visit Double Maths", "Walk back"),
     ("Sail out to sea", "Leave them be"),
+    ("Live again", "Begin a new life"),
   )
 
-  estuary = moves_until(75, :toil, [:school])
-  tab = open_after(estuary)
+  var moves = moves_until(75, :toil, [:school])
+  if control == "Live again" { moves.push(:sail) }
+  tab = open_after(moves)
   tab.click(control)
-  newest = save_of(estuary, seed: 2)
+  newest = save_of(moves, seed: 2)
   tab.store(:local, "life", newest, is_heard: each(false, true))
   tab.click(answer)
   expect tab.stored(:local, "life") == newest

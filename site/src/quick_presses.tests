@@ -1,6 +1,6 @@
 // A run of presses hurries through dull years, and stops at anything else until you pause.
 import random
-import test_tabs { BrowserTab, css, wait }
+import test_tabs { BoundingBox, BrowserTab, css, wait }
 import ./habits { Habit }
 import ./life { Life, Move, replay }
 import ./lives { moves_until }
@@ -206,4 +206,23 @@ test "a press on a choice that's grayed out keeps a run going" {
   wait(200ms)
   tab.click(busy)
   expect text_of(tab, "h2") == "Age 31"
+}
+
+// On a phone the dialog lies over the panel, and an answer to it isn't a press that starts a run.
+test "a double click on a dialog's yes doesn't decide the year behind it" {
+  tab = open_after(moves_until(75, :toil, []) + [:sail])
+  tab.resize(390, 1100)
+  tab.click("Live again")
+  wait(2s)
+  yes = tab.bounding_box("Begin a new life")
+  tab.double_click("Begin a new life")
+  expect text_of(tab, "h2") == "Age 9"
+  middle = BoundingBox {
+    x: yes.x + yes.width / 2.0,
+    y: yes.y + yes.height / 2.0,
+    width: 1.0,
+    height: 1.0,
+  }
+
+  expect tab.bounding_boxes(css(".choice")).any(choice => choice.overlaps(middle))
 }

@@ -40,7 +40,7 @@ pub view EndingPanel() {
   <p class="prompt" id="company">{farewell()}</p>
   <Tally/>
   <button class="onward" on.click={@is_reading = true}>"Read what you remember"</button>
-  <MoveButton class="primary onward" on.press={game.set_off()}>"Live again"</MoveButton>
+  <MoveButton class="primary onward" on.press={await game.set_off()}>"Live again"</MoveButton>
   if @is_reading {
     <dialog.Dialog class="memoir" aria-label="What you remember" on.close={@is_reading = false}>
       <Diary years={game.life.diary()} label="The years that you remember"/>

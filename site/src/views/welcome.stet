@@ -20,5 +20,5 @@ pub view WelcomePanel() {
     </li>
   </ol>
   <p>"Try to reach the sea with someone there to wave you off."</p>
-  <MoveButton class="primary onward" on.press={game.set_off()}>"Set off"</MoveButton>
+  <MoveButton class="primary onward" on.press={await game.set_off()}>"Set off"</MoveButton>
 }
