@@ -12,6 +12,10 @@ const width = 156.0
 const height = 122.0
 
 pub fn paint(pen: Pen, snapshot: Snapshot, cast: Cast, frame: Area, tilt: F64) {
+  // The age is how a player matches a photograph to a question, and nothing else is written on it.
+  claim before words(_, text, _, _, _) { text.strip_prefix("Aged ")?.to_int() == snapshot.age }
+  claim words.calls.size == 1
+
   pen.save()
   pen.translate(frame.middle().x, frame.middle().y)
   pen.rotate(tilt)
