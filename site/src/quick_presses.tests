@@ -58,6 +58,25 @@ test "a run of Enter stops at a neck, which can still be pinched off" {
   expect text_of(tab, "#ledger") == "20 lived + 7 skipped = age 27"
 }
 
+fn middle_of(tab: BrowserTab, target: Str) -> BoundingBox {
+  box = tab.bounding_box(target)
+  BoundingBox { x: box.x + box.width / 2.0, y: box.y + box.height / 2.0, width: 1.0, height: 1.0 }
+}
+
+test "a run of taps in one place stays stopped when a neck's button comes under it" {
+  tab = open_after(moves_until(19, :toil, []))
+  panel = tab.bounding_box(css(".panel"))
+  place = middle_of(tab, busy)
+  for _ in 0..8 {
+    tab.finger_down(css(".panel"), place.x - panel.x, place.y - panel.y)
+    tab.finger_up()
+    wait(200ms)
+  }
+
+  expect text_of(tab, "h2, #ledger strong") == "The Bottom Rung | age 20"
+  expect tab.bounding_boxes(css(".choice")).any(choice => choice.overlaps(place))
+}
+
 test "a double click or tap on an eventful year leaves what came of it on the screen" {
   tab = open_after(moves_until(14, :toil, []))
   plans = css(".choice", showing: "Draw up some plans")
@@ -214,15 +233,8 @@ test "a double click on a dialog's yes doesn't decide the year behind it" {
   tab.resize(390, 1100)
   tab.click("Live again")
   wait(2s)
-  yes = tab.bounding_box("Begin a new life")
+  place = middle_of(tab, "Begin a new life")
   tab.double_click("Begin a new life")
   expect text_of(tab, "h2") == "Age 9"
-  middle = BoundingBox {
-    x: yes.x + yes.width / 2.0,
-    y: yes.y + yes.height / 2.0,
-    width: 1.0,
-    height: 1.0,
-  }
-
-  expect tab.bounding_boxes(css(".choice")).any(choice => choice.overlaps(middle))
+  expect tab.bounding_boxes(css(".choice")).any(choice => choice.overlaps(place))
 }
