@@ -5,6 +5,7 @@ import storage
 import widgets/dialog
 import ./dice { Seed }
 import ./life { Move, replay }
+import ./presses
 
 // There's no seed until you set off.
 pub data Saved { seed: Seed? = none, moves: List<Move> = [] }
@@ -60,5 +61,6 @@ pub fn confirm(title: Str, accept: Str, detail: Str = "", is_destructive: Bool =
   asked_about = copy @saved.value
   is_sure =
     await dialog.confirm(title, detail: detail, accept: accept, is_destructive: is_destructive)
+  presses.note_answer(is_sure)
   is_sure and @saved.value == asked_about
 }

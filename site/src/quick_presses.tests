@@ -227,7 +227,7 @@ test "a press on a choice that's grayed out keeps a run going" {
   expect text_of(tab, "h2") == "Age 31"
 }
 
-// On a phone the dialog lies over the panel, and an answer to it isn't a press that starts a run.
+// On a phone the dialog lies over the panel.
 test "a double click on a dialog's yes doesn't decide the year behind it" {
   tab = open_after(moves_until(75, :toil, []) + [:sail])
   tab.resize(390, 1100)
@@ -235,6 +235,67 @@ test "a double click on a dialog's yes doesn't decide the year behind it" {
   wait(2s)
   place = middle_of(tab, "Begin a new life")
   tab.double_click("Begin a new life")
+  expect text_of(tab, "h2") == "Age 9"
+  expect tab.bounding_boxes(css(".choice")).any(choice => choice.overlaps(place))
+}
+
+test "a yes to living again counts as a press, so Enter just after it doesn't decide the first year" {
+  set_time_limit(120s)
+  (gap, age) = each((200ms, 9), (499ms, 9), (500ms, 10))
+  tab = open_after(moves_until(75, :toil, []) + [:sail])
+  tab.click("Live again")
+  wait(2s)
+  press_by(tab, each(Means.all), "Begin a new life")
+  wait(gap)
+  tab.press("enter")
+  expect text_of(tab, "h2") == "Age {age}"
+}
+
+test "a no counts as a press too, however it's given" {
+  tab = open_after([])
+  tab.click("Start over")
+  wait(2s)
+  if each(false, true) { tab.click("Cancel") } else { tab.press("escape") }
+  wait(400ms)
+  drum(tab, :mouse, busy, 4)
+  expect text_of(tab, "h2") == "Age 9"
+  wait(500ms)
+  tab.click(busy)
+  expect text_of(tab, "h2") == "Age 10"
+}
+
+test "a quick answer to a dialog is never ignored" {
+  tab = open_after(moves_until(75, :toil, [:school]))
+  tab.press_in(css(".lake-choice"), "enter")
+  wait(200ms)
+  tab.press_in("Walk back", "enter")
+  expect text_of(tab, ".panel h2") == "Double Maths"
+}
+
+test "a double click on a dialog's no doesn't live the dull year behind it" {
+  tab = open_after(moves_until(13, :toil, []))
+  tab.resize(390, 1100)
+  tab.click("Start over")
+  wait(2s)
+  place = middle_of(tab, "Cancel")
+  tab.double_click("Cancel")
+  expect text_of(tab, "h2") == "Age 13"
+  expect tab.bounding_boxes(css(".choice")).any(choice => choice.overlaps(place))
+}
+
+test "a run of clicks that begins on a dialog's yes stays stopped" {
+  tab = open_after(moves_until(75, :toil, []) + [:sail])
+  tab.resize(390, 1100)
+  tab.click("Live again")
+  wait(2s)
+  place = middle_of(tab, "Begin a new life")
+  tab.click("Begin a new life")
+  for _ in 0..8 {
+    wait(200ms)
+    tab.pointer_down()
+    tab.pointer_up()
+  }
+
   expect text_of(tab, "h2") == "Age 9"
   expect tab.bounding_boxes(css(".choice")).any(choice => choice.overlaps(place))
 }
