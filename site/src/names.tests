@@ -7,6 +7,8 @@ import ./life { Move }
 import ./lives { moves_until }
 import ./past { Year, first_age }
 import ./people { Cast, Person }
+import ./promises { Promise }
+import ./story/calls
 import ./story/script
 import ./tabs { click_slowly, open_after, text_of }
 
@@ -29,6 +31,17 @@ test "the story has no blank but the spouse's name, and none until that's known"
       expect not Cast { match_made: habit }.fill_in(text).has('$')
       expect age >= Bend.first_job.to or not text.has('$')
     }
+  }
+}
+
+test "a call names its caller, and has no blank but the spouse's name" {
+  promise = each(Promise.all)
+  words = calls.about(promise)
+  cast = Cast { match_made: :toil }
+  expect cast.fill_in(words.prompt).contains(cast.name(promise.person))
+  for text in Habit.all.map(habit => words.kept.at(habit))
+      + [words.prompt, words.botched, words.dropped] {
+    expect not cast.fill_in(text).has('$')
   }
 }
 

@@ -8,6 +8,8 @@ import ../kitchen { Spot }
 import ../life { Move, replay }
 import ../past { Year }
 import ../people { Cast }
+import ../promises { Promise }
+import ./calls
 import ./script
 
 // A hint about `age` that mentions `clue` points to whichever stories mention one of `facts`.
@@ -145,6 +147,26 @@ test "what a lake or a witness says of a year agrees with its true answer" {
   for habit in Habit.all {
     expect reading.facts.any(fact => mentions(script.outcome_at(reading.age, habit), fact))
       == reading.facts.any(fact => mentions(script.answer_at(reading.age, habit), fact))
+  }
+}
+
+test "a promise is kept in the version that was made" {
+  promise = each(Promise.all)
+  for reading in readings.filter(it => it.age == promise.made_at) {
+    for habit in Habit.all {
+      expect reading.facts.any(fact => mentions(calls.about(promise).kept.at(habit), fact))
+        == reading.facts.any(fact => mentions(script.answer_at(promise.made_at, habit), fact))
+    }
+  }
+}
+
+test "the rest of a call's words point to no version" {
+  promise = each(Promise.all)
+  words = calls.about(promise)
+  giveaways = readings.filter(it => it.age == promise.made_at).flat_map(it => it.facts + [it.clue])
+  expect giveaways.size >= 8
+  for text in [words.prompt, words.botched, words.dropped] {
+    expect giveaways.filter(giveaway => mentions(text, giveaway)) == []
   }
 }
 

@@ -1,3 +1,5 @@
+import ../promises { Promise }
+
 fn eventful_ages(bend: Bend) -> List<Int> {
   List.filled_by(bend.length(), i => bend.from + i).filter(age => episode_at(age) is not none)
 }
@@ -19,6 +21,14 @@ test "each bend has a promise, a feud, and a wedding or a family story" {
     topics = eventful_ages(bend).map(age => mystery_at(age).topic)
     expect topics.size == 3 and topics.has(:promise) and topics.has(:feud)
     expect topics.has(if bend.holds(people.wedding_age) { :wedding } else { :family })
+  }
+}
+
+test "the promises that fall due are the story's own, and are made to the same people" {
+  told = Bend.all.flat_map(eventful_ages).filter(age => mystery_at(age).topic == :promise)
+  expect Promise.all.map(promise => promise.made_at) == told
+  for promise in Promise.all {
+    expect episode_at(promise.made_at)?.subject == promise.person
   }
 }
 

@@ -1,0 +1,29 @@
+// The seven promises, and what comes of one when it falls due.
+import ./bends { Bend, last_age }
+import ./people { Person }
+
+// The habit of the year in which a promise was made decides which of four versions it was.
+pub table Promise | person: Person | made_at: Int | due_at: Int {
+  trip            | :wren          | 14           | 24
+  venture         | :otto          | 21           | 30
+  night_out       | :spouse        | 31           | 41
+  pet             | :nell          | 36           | 49
+  ashes           | :wren          | 53           | 60
+  recovery        | :otto          | 57           | 68
+  heirloom        | :nell          | 66           | 75
+}
+
+pub fn due_at(age: Int) -> Promise? { Promise.all.first_where(promise => promise.due_at == age) }
+
+pub fn due_in(bend: Bend) -> Promise? {
+  claim every promise: Promise { (result == promise) == (bend.from <= promise.due_at < bend.to) }
+
+  Promise.all.first_where(promise => bend.holds(promise.due_at))
+}
+
+// A promise is made in one bend, and falls due inside a later one or at the sea.
+claim every promise: Promise {
+  any bend: Bend { bend.holds(promise.made_at) and bend.to <= promise.due_at <= last_age }
+}
+
+claim every promise: Promise { bends.starting_at(promise.due_at) is none }
