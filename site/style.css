@@ -283,7 +283,8 @@ h1 {
 .hints p { font: 0.98rem / 1.25 var(--font-heading) }
 
 .answer { font: 1.05rem / 1.25 var(--font-heading) }
-.own-up { border-style: dashed; background: none }
+.own-up,
+.let-drop { border-style: dashed; background: none }
 
 .reaction {
   display: grid;
@@ -291,8 +292,8 @@ h1 {
   animation: appear 0.4s;
 }
 
-.reaction[data-verdict="caught"] h2 { color: #a8321f }
-.reaction:is([data-verdict="remembered"], [data-verdict="believed"]) h2 { color: #2f6f38 }
+.reaction:is([data-verdict="caught"], [data-verdict="botched"]) h2 { color: #a8321f }
+.reaction:is([data-verdict="remembered"], [data-verdict="believed"], [data-verdict="kept"]) h2 { color: #2f6f38 }
 .standing-now { color: var(--faded-ink) }
 .said { color: var(--faded-ink); font: italic 1.05rem / 1.3 var(--font-heading) }
 

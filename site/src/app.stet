@@ -4,6 +4,7 @@ import widgets/tooltips
 import ./draw/chart
 import ./game
 import ./pinching
+import ./views/call { CallPanel, VerdictPanel }
 import ./views/ending { EndingPanel, ShorePicture }
 import ./views/estuary { EstuaryPanel }
 import ./views/kitchen_picture { KitchenPicture }
@@ -31,7 +32,10 @@ view Page() {
     </header>
     <div
       class="stage"
-      class.weary={game.life.spark == 0 and game.life.stage is :living | :at_neck(_)}
+      class.weary={
+        game.life.spark == 0
+          and game.life.stage is :living | :at_neck(_) | :called(_) | :answered(_)
+      }
     >
       <Picture/>
     </div>
@@ -63,6 +67,8 @@ view Panel() {
     :at_neck(bend) => <NeckPanel bend={bend}/>
     :in_kitchen(_, bend) if pinching.cut.running => <CrossingPanel bend={bend}/>
     :in_kitchen(kitchen, bend) => <VisitorsPanel kitchen={kitchen} bend={bend}/>
+    :called(promise) => <CallPanel promise={promise}/>
+    :answered(call) => <VerdictPanel call={call}/>
     :near_sea => <EstuaryPanel/>
     :at_sea => <EndingPanel/>
   }

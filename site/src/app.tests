@@ -2,8 +2,8 @@ import test_tabs { BrowserTab, css, open_tab, role, wait }
 import ./bends { Bend }
 import ./habits { Habit }
 import ./life { Move }
-import ./lives { moves_until }
-import ./tabs { choose, click_slowly, open_after, pause, text_of }
+import ./lives { drop_call, moves_until, sail_away }
+import ./tabs { choose, click_slowly, let_drop, open_after, pause, text_of }
 
 with test_tabs
 
@@ -34,7 +34,9 @@ fn shares(tab: BrowserTab, bar: Str) -> List<Int> {
 test "the bars are as long as the figures beside them" {
   tab = open_after(
     moves_until(21, :toil, [:school])
-      + [:choose(:please), :choose(:roam), :choose(:roam), :choose(:bristle)]
+      + [:choose(:please), :choose(:roam), :choose(:roam)]
+      + drop_call
+      + [:choose(:bristle)]
   )
   tab.set_reduced_motion(true)
   wait(1s)
@@ -88,7 +90,7 @@ test "a run of quick clicks goes through dull years, but not through an eventful
 }
 
 test "with no spark, the page says why only your usual choice is left" {
-  tab = open_after(moves_until(30, :toil, []))
+  tab = open_after(moves_until(30, :toil, []) + drop_call)
   expect tab.count(css(".choice:disabled")) == 0 and tab.count(css(".worn-out")) == 0
   choose(tab, "toil")
   expect text_of(tab, ".choice:enabled .habit-tag") == "Keeping busy"
@@ -161,7 +163,9 @@ test "the game goes on when the browser runs out of room partway through a life"
 test "every screen fits a phone" {
   kitchen = moves_until(35, :toil, []) + [:pinch, :look(:left_photo), :look(:tin), :open_door]
   lake = moves_until(75, :toil, [:commute]) + [:visit_lake(:commute)]
-  for moves in [moves_until(14, :toil, []), kitchen, lake, lake + [:sail]] {
+  call = moves_until(24, :toil, [])
+  verdict = call + [:answer(:offer(:roam))]
+  for moves in [moves_until(14, :toil, []), kitchen, call, verdict, lake, lake + sail_away] {
     tab = open_after(moves)
     tab.resize(360, 740)
     wait(100ms)
@@ -185,6 +189,7 @@ test "a whole life can be played from the first screen to the sea, skipping ever
   tab.click("Walk back")
   expect tab.count(css(".diary li")) == 11 and tab.count(css(".you-said")) == 3
   click_slowly(tab, "Sail out to sea")
+  let_drop(tab)
   expect text_of(tab, "h2") == "Would like that noted. Present on and off."
 }
 
@@ -201,7 +206,10 @@ fn skip_and_bluff(tab: BrowserTab) {
 
 fn go_round(tab: BrowserTab, years: Int) {
   click_slowly(tab, css("#go-round"))
-  for _ in 0..years { choose(tab, "bristle") }
+  for _ in 0..years {
+    if tab.is_visible("Let it drop") { let_drop(tab) }
+    choose(tab, "bristle")
+  }
 }
 
 fn click_about_at(age: Int) {

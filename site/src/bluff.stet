@@ -33,6 +33,11 @@ pub fn visit_about(year: Year, subject: Person, seed: Seed) -> Visit {
   Visit { year, asker, witnesses }
 }
 
+// The order in which the four answers are offered. It's given no habit, so it can't hint at one.
+pub fn answer_order(seed: Seed, age: Int) -> List<Habit> {
+  Habit.all.sorted_by(habit => dice.roll(seed, :answer_order, age * Habit.all.size + Int(habit)))
+}
+
 pub fn judge(visit: Visit, reply: Reply) -> Verdict {
   claim (result == :caught) == knows_better(visit, reply)
 

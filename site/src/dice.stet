@@ -4,6 +4,7 @@ import random
 pub type Seed = u32
 
 // What a roll decides. Each purpose has its own numbers, so that one roll says nothing of another.
+// Adding a purpose would change every roll, and so every life that people have saved.
 pub type Purpose = habit | asker | bystander | hiding_place | keepsake | answer_order
 
 pub fn roll(seed: Seed, purpose: Purpose, index: Int) -> Size {

@@ -7,14 +7,14 @@ import ./dice { Seed }
 import ./life { Move, replay }
 import ./presses
 
-// There's no seed until you set off.
-pub data Saved { seed: Seed? = none, moves: List<Move> = [] }
+// There's no seed until you set off. A save from before there were calls has no `has_promises`.
+pub data Saved { seed: Seed? = none, has_promises: Bool = false, moves: List<Move> = [] }
 Saved is Json
 
 live saved = storage.slot("life", Saved {})
 
 pub live seed = @saved.value.seed
-pub live life = replay(@seed else 0, @saved.value.moves)
+pub live life = replay(@seed else 0, @saved.value.moves, has_promises: @saved.value.has_promises)
 pub live cast = @life.cast()
 
 // Begins a life, and asks first if there's one to erase.
@@ -31,7 +31,7 @@ pub fn set_off() {
     if not is_sure { return }
   }
 
-  save(shown, Saved { seed: Seed(Random.below(1_000_000_000)) })
+  save(shown, Saved { seed: Seed(Random.below(1_000_000_000)), has_promises: true })
 }
 
 pub fn forget() { save(@saved.value, Saved {}) }
@@ -50,9 +50,10 @@ fn save(take shown: Saved, next: Saved) {
   @saved.change(newest => if newest == shown { newest = copy next })
 }
 
-// Whether saving `next` in place of `shown` would lose a life, or any of its moves.
+// Whether saving `next` in place of `shown` would lose a life, its rules or any of its moves.
 pub spec fn erases(shown: Saved, next: Saved) -> Bool {
-  shown.seed is not none and not (next.seed == shown.seed and next.moves.starts_with(shown.moves))
+  is_same_life = next.seed == shown.seed and next.has_promises == shown.has_promises
+  shown.seed is not none and not (is_same_life and next.moves.starts_with(shown.moves))
 }
 
 // Asks before a step that can't be undone. A yes doesn't count if another tab has changed the life

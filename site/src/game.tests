@@ -2,7 +2,7 @@
 // to it.
 import test_tabs { css, open_tab }
 import ./life { Move }
-import ./lives { moves_until }
+import ./lives { moves_until, sail_away }
 import ./tabs { choose, open_after, save_of, text_of }
 
 with test_tabs
@@ -16,22 +16,22 @@ test "a choice in a tab that has fallen behind isn't made for a later year" {
 
 test "setting off in a tab that has fallen behind doesn't erase a life" {
   tab = open_tab("/")
-  tab.store(:local, "life", save_of(moves_until(60, :toil, [])), is_heard: false)
+  tab.store(:local, "life", save_of(moves_until(61, :toil, [])), is_heard: false)
   tab.click("Set off")
-  expect text_of(tab, "h2") == "Age 60"
+  expect text_of(tab, "h2") == "Age 61"
 }
 
 test "living again in a tab that has fallen behind doesn't erase a life, and the tab catches up" {
-  tab = open_after(moves_until(75, :toil, []) + [:sail])
-  tab.store(:local, "life", save_of(moves_until(60, :roam, [])), is_heard: false)
+  tab = open_after(moves_until(75, :toil, []) + sail_away)
+  tab.store(:local, "life", save_of(moves_until(61, :roam, [])), is_heard: false)
   tab.click("Live again")
   tab.click("Begin a new life")
-  expect text_of(tab, "h2") == "Age 60"
-  expect tab.stored(:local, "life") == save_of(moves_until(60, :roam, []))
+  expect text_of(tab, "h2") == "Age 61"
+  expect tab.stored(:local, "life") == save_of(moves_until(61, :roam, []))
 }
 
 test "giving up one life doesn't erase the next, which another tab has begun" {
-  first = open_after(moves_until(75, :toil, []) + [:sail])
+  first = open_after(moves_until(75, :toil, []) + sail_away)
   first.click("Start over")
   second = open_tab("/")
   second.click("Live again")
@@ -42,7 +42,7 @@ test "giving up one life doesn't erase the next, which another tab has begun" {
 }
 
 test "a yes to living again doesn't erase a life that another tab has begun meanwhile" {
-  first = open_after(moves_until(75, :toil, []) + [:sail])
+  first = open_after(moves_until(75, :toil, []) + sail_away)
   first.click("Live again")
   second = open_tab("/")
   second.click("Live again")
@@ -68,6 +68,8 @@ fn presses() -> List<Press> {
   answered = [1, 2, 3].flat_map(_ => [Move.open_door, Move.reply(:own_up)])
   estuary = moves_until(75, :toil, [])
   other_estuary = moves_until(75, :roam, [:baby])
+  (call, later_call) = (moves_until(24, :toil, []), moves_until(49, :toil, [:commute]))
+  dropped = Move.answer(:let_drop)
   [
     from_a_neck([], css("#go-round")),
     from_a_neck([], css("#pinch")),
@@ -77,6 +79,9 @@ fn presses() -> List<Press> {
     from_a_neck([:pinch, :open_door], css(".answer:first-child")),
     from_a_neck([:pinch, :open_door], css(".own-up")),
     from_a_neck([Move.pinch] + answered, "Back to the river"),
+    Press { shown: call, control: css(".answer:first-child"), later: later_call },
+    Press { shown: call, control: css(".let-drop"), later: later_call },
+    Press { shown: call + [dropped], control: css("#onward"), later: later_call + [dropped] },
     Press { shown: estuary, control: css("#sail"), later: other_estuary },
   ]
 }
@@ -105,7 +110,7 @@ test "an answer to a question saves nothing if the life has changed since it was
   )
 
   var moves = moves_until(75, :toil, [:school])
-  if control == "Live again" { moves.push(:sail) }
+  if control == "Live again" { moves += sail_away }
   tab = open_after(moves)
   tab.click(control)
   newest = save_of(moves, seed: 2)

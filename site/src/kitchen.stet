@@ -256,10 +256,7 @@ pub fn Kitchen.question(self) -> Question? {
 
   if not @is_anyone_waiting { return none }
   visit = @visits[@exchanges.size]
-  order = Habit.all.sorted_by(habit => {
-    dice.roll(@seed, :answer_order, visit.year.age * Habit.all.size + Int(habit))
-  })
-
+  order = bluff.answer_order(@seed, visit.year.age)
   Question { asker: visit.asker, age: visit.year.age, answers: order }
 }
 

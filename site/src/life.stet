@@ -8,6 +8,7 @@ import ./habits { Habit, Practice }
 import ./kitchen { Exchange, Kitchen, Spot }
 import ./past { Ledger, Past, Year, first_age }
 import ./people { Cast, Person }
+import ./promises { Answer, Call, Promise }
 import ./story/script
 
 // Each dull year that you live uses up one spark, and a skip brings them all back.
@@ -17,7 +18,14 @@ pub const full_spark = 12
 pub const most_fondness = 5
 pub const shore_fondness = 4
 
-pub type Stage = living | at_neck(Bend) | in_kitchen(Kitchen, after: Bend) | near_sea | at_sea
+pub type Stage =
+  | living
+  | at_neck(Bend)
+  | in_kitchen(Kitchen, after: Bend)
+  | called(Promise)
+  | answered(Call)
+  | near_sea
+  | at_sea
 
 pub type Move =
   | choose(Habit)
@@ -29,11 +37,15 @@ pub type Move =
   | leave_kitchen
   | visit_lake(Bend)
   | sail
+  | answer(Answer)
+  | end_call
 
 pub Move is Json
 
+// In a life that was begun before there were calls, `has_promises` is false and none falls due.
 pub type Life {
   seed: Seed,
+  pub readonly has_promises: Bool,
   past: Past = Past(),
   pub readonly stage: Stage = :living,
   pub readonly spark: Int = full_spark,
@@ -41,6 +53,7 @@ pub type Life {
   pub readonly lakes: List<Bend> = [],
   pub readonly visited_lake: Bend? = none,
   pub readonly exchanges: List<Exchange> = [],
+  pub readonly calls: List<Call> = [],
 }
   // A kitchen's hints come from this life's own past, and from the bend that was just skipped.
   claim if @stage is :in_kitchen(kitchen, _) { kitchen.follows(@past.years) }
@@ -65,15 +78,15 @@ pub type Life {
   claim if @past.years.is_empty() { @spark == full_spark }
   claim if @past.years.is_empty() { @stage is :living } else { not @past.years[0].is_skipped }
 
-pub fn Life.new(seed: Seed) -> Life { Life { seed } }
+pub fn Life.new(seed: Seed, has_promises: Bool = true) -> Life { Life { seed, has_promises } }
 
 // A move that isn't allowed is passed over.
-pub fn replay(seed: Seed, moves: [Move]) -> Life {
+pub fn replay(seed: Seed, moves: [Move], has_promises: Bool = true) -> Life {
   // No list of moves, even one that was saved by hand, can make this panic or hang.
   claim never panics
   claim terminates
 
-  var life = Life(seed)
+  var life = Life(seed, has_promises: has_promises)
   for move in moves { _ = life.make(move) }
   life
 }
@@ -202,6 +215,8 @@ pub fn Life.make(edit self, move: Move) -> Bool {
     :leave_kitchen => @leave_kitchen()
     :visit_lake(bend) => @visit_lake(bend)
     :sail => @sail()
+    :answer(answer) => @answer(answer)
+    :end_call => @end_call()
   }
 }
 
@@ -209,9 +224,10 @@ pub fn Life.make(edit self, move: Move) -> Bool {
 spec fn Life.distance_to_sea(self) -> Int {
   within_year = match @stage {
     :living | :at_sea => 0
-    :at_neck(_) => 1
-    :near_sea => if @visited_lake is none { 2 } else { 1 }
-    :in_kitchen(kitchen, _) => 3 + kitchen.moves_left()
+    :at_neck(_) | :answered(_) => 1
+    :called(_) => 2
+    :near_sea => if @visited_lake is none { 4 } else { 3 }
+    :in_kitchen(kitchen, _) => 5 + kitchen.moves_left()
   }
 
   40 * (last_age - @age()) + within_year
@@ -224,6 +240,8 @@ spec fn Life.way_onward(self) -> Move {
     :at_neck(_) => :go_round
     :in_kitchen(_, _) if @is_being_asked() => :reply(:own_up)
     :in_kitchen(kitchen, _) => if kitchen.visitors_left() > 0 { :open_door } else { :leave_kitchen }
+    :called(_) => :answer(:let_drop)
+    :answered(_) => :end_call
     :near_sea | :at_sea => :sail
   }
 }
@@ -264,11 +282,12 @@ pub fn Life.can_choose(self, habit: Habit) -> Bool {
 }
 
 // Whether the last move lived a dull year, and the next can only live another. In a bend's first
-// year, the last move was to go round.
+// year, the last move was to go round, and in a year with a call it was to end that.
 pub fn Life.can_hurry(self) -> Bool {
   @stage is :living
     and @age() > first_age
     and bends.starting_at(@age()) is none
+    and @promise_due() is none
     and script.episode_at(@age() - 1) is none
     and script.episode_at(@age()) is none
 }
@@ -282,12 +301,13 @@ fn Life.choose(edit self, habit: Habit) -> Bool {
   }
 
   @past.live(habit)
-  @stage = stage_at(@past.age())
+  @stage = stage_at(@past.age(), @has_promises)
   true
 }
 
-fn stage_at(age: Int) -> Stage {
+fn stage_at(age: Int, has_promises: Bool) -> Stage {
   if age >= last_age { return :near_sea }
+  if has_promises and promises.due_at(age) is some(promise) { return :called(promise) }
   if bends.starting_at(age) is some(bend) { :at_neck(bend) } else { :living }
 }
 
@@ -319,7 +339,7 @@ fn Life.reply(edit self, reply: Reply) -> Bool {
 fn Life.leave_kitchen(edit self) -> Bool {
   :in_kitchen(kitchen, _) = @stage else return false
   if kitchen.visitors_left() > 0 { return false }
-  @stage = stage_at(@age())
+  @stage = stage_at(@age(), @has_promises)
   true
 }
 
@@ -335,7 +355,37 @@ fn Life.visit_lake(edit self, bend: Bend) -> Bool {
 
 fn Life.sail(edit self) -> Bool {
   if @stage is not :near_sea { return false }
-  @stage = :at_sea
+  @stage = if @promise_due() is some(promise) { :called(promise) } else { :at_sea }
+  true
+}
+
+fn Life.promise_due(self) -> Promise? {
+  if @has_promises { promises.due_at(@age()) } else { none }
+}
+
+// A call has its own order, which says nothing of the order at the kitchen door.
+pub fn Life.versions_of(self, promise: Promise) -> List<Habit> {
+  claim every habit: Habit { result.has(habit) }
+
+  bluff.answer_order(@seed, promise.due_at)
+}
+
+pub fn Life.can_afford_a_promise(self) -> Bool { @spark >= promises.spark_cost }
+
+fn Life.answer(edit self, answer: Answer) -> Bool {
+  :called(promise) = @stage else return false
+  if answer is :offer(_) and not @can_afford_a_promise() { return false }
+  call = Call { promise, answer, truth: @past.years[promise.made_at - first_age].habit }
+  @change_fondness(promise.person, call.status().fondness)
+  if answer is :offer(_) { @spark -= promises.spark_cost }
+  @calls.push(call)
+  @stage = :answered(call)
+  true
+}
+
+fn Life.end_call(edit self) -> Bool {
+  :answered(call) = @stage else return false
+  @stage = if call.promise.is_last() { :at_sea } else { :living }
   true
 }
 

@@ -1,4 +1,4 @@
-import ./lives { life_at }
+import ./lives { life_at, moves_until }
 
 test "any set of bends can be pinched off, and the years still add up" (skipped: Set<Bend>) {
   chosen = Bend.all.filter(bend => skipped.has(bend))
@@ -27,7 +27,7 @@ test "with no spark, only a well-worn habit can be chosen" {
 
 test "people grow fond of you only while you have some spark" {
   // The spark runs out at 30, between Nell's birth and the promise over the washing.
-  life = life_at(75, :toil, [])
+  life = life_at(75, :toil, [], has_promises: false)
   expect Person.all.map(person => life.fondness(person)) == [4, 4, 3, 3, 2]
   expect life.on_the_shore() == [:wren, :otto]
 }
@@ -62,10 +62,16 @@ test "just one lake can be read, and only near the sea" {
 
 // Every move that the page can offer, apart from leaving for the sea.
 fn every_move() -> List<Move> {
-  Habit.all.flat_map(habit => [Move.choose(habit), Move.reply(:bluff(habit))])
+  Habit.all.flat_map(habit => [
+    Move.choose(habit),
+    Move.reply(:bluff(habit)),
+    Move.answer(:offer(habit)),
+  ])
     + Spot.all.map(spot => Move.look(spot))
     + Bend.all.map(bend => Move.visit_lake(bend))
-    + [:go_round, :pinch, :open_door, :reply(:own_up), :leave_kitchen]
+    + [
+      :go_round, :pinch, :open_door, :reply(:own_up), :leave_kitchen, :answer(:let_drop), :end_call,
+    ]
 }
 
 test "however you play, hearts and spark stay in range, and you reach the sea" (seed: Seed) {
@@ -84,4 +90,27 @@ test "however you play, hearts and spark stay in range, and you reach the sea" (
 fn is_allowed(life: Life, move: Move) -> Bool {
   var trial = copy life
   trial.make(move)
+}
+
+test "the order of a call's versions depends on the dice, and not on which is true" (
+  promise: Promise,
+  truth: Habit,
+  other: Habit,
+  seed: Seed,
+) {
+  versions = life_at(promise.due_at, truth, [], seed: seed).versions_of(promise)
+  expect versions.size == 4
+  expect versions == life_at(promise.due_at, other, [], seed: seed).versions_of(promise)
+}
+
+test "the true version of a skipped promise comes in each place about as often" {
+  var places = [0; 4]
+  for seed in 0..400 {
+    start = [Habit.please, :toil, :roam].map(habit => Move.choose(habit))
+    life = replay(Seed(seed), start + moves_until(24, :toil, [:school])[3..])
+    truth = life.past.years[14 - first_age].habit
+    places[life.versions_of(:trip).find(truth) else panic("it's on offer")] += 1
+  }
+
+  expect places.all(times => 70 <= times <= 130)
 }

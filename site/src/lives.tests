@@ -4,9 +4,15 @@ import ./dice { Seed }
 import ./habits { Habit }
 import ./life { Life, Move }
 
-// Plays one habit all the way to `age`. It pinches off `skipped`, and owns up in each kitchen.
-pub fn moves_until(age: Int, habit: Habit, skipped: [Bend]) -> List<Move> {
-  var moves = List<Move>(), life = Life(0)
+// Plays one habit until you reach `age`, and stops before any call that comes then. It pinches off
+// `skipped`, owns up in each kitchen, and lets each promise drop.
+pub fn moves_until(
+  age: Int,
+  habit: Habit,
+  skipped: [Bend],
+  has_promises: Bool = true,
+) -> List<Move> {
+  var moves = List<Move>(), life = Life(0, has_promises: has_promises)
   while life.age() < age or life.stage is :in_kitchen(_, _) {
     move: Move = match life.stage {
       :at_neck(bend) => if skipped.has(bend) { :pinch } else { :go_round }
@@ -16,6 +22,8 @@ pub fn moves_until(age: Int, habit: Habit, skipped: [Bend]) -> List<Move> {
       } else {
         :leave_kitchen
       }
+      :called(_) => :answer(:let_drop)
+      :answered(_) => :end_call
       else => :choose(habit)
     }
 
@@ -26,6 +34,18 @@ pub fn moves_until(age: Int, habit: Habit, skipped: [Bend]) -> List<Move> {
   moves
 }
 
-pub fn life_at(age: Int, habit: Habit, skipped: [Bend], seed: Seed = 1) -> Life {
-  life.replay(seed, moves_until(age, habit, skipped))
+pub const drop_call: List<Move> = [:answer(:let_drop), :end_call]
+
+// From near the sea, out to it.
+pub const sail_away: List<Move> = [Move.sail] + drop_call
+
+pub fn life_at(
+  age: Int,
+  habit: Habit,
+  skipped: [Bend],
+  seed: Seed = 1,
+  has_promises: Bool = true,
+) -> Life {
+  moves = moves_until(age, habit, skipped, has_promises: has_promises)
+  life.replay(seed, moves, has_promises: has_promises)
 }

@@ -10,7 +10,7 @@ import ./people { Cast, Person }
 import ./promises { Promise }
 import ./story/calls
 import ./story/script
-import ./tabs { click_slowly, open_after, text_of }
+import ./tabs { click_slowly, let_drop, open_after, text_of }
 
 // The words of a year that the page fills a name into.
 fn filled_words(age: Int, habit: Habit) -> List<Text> {
@@ -80,6 +80,7 @@ test "a lake and the diary name the person you married" with test_tabs {
   expect text_of(tab, ".diary").contains("Callum reads aloud to you and your broken leg.")
   expect not tab.screen().has('$')
   tab.click("Sail out to sea")
+  let_drop(tab)
   tab.click("Read what you remember")
   expect text_of(tab, ".diary").contains("You and Callum get the giggles")
   expect not text_of(tab, ".diary").has('$')

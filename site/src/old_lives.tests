@@ -20,7 +20,7 @@ fn old_moves() -> List<Move> {
 // Tries drawn moves all the way to the sea. Returns the life, and how it stood after each move.
 fn drawn_life(seed: u32) -> (Life, Text) {
   moves = old_moves()
-  var life = Life(seed), rng = random.new(seed), trail = ""
+  var life = Life(seed, has_promises: false), rng = random.new(seed), trail = ""
   for _ in 0..20_000 {
     if life.make(moves[rng.below(moves.size)]) {
       trail.add("{life.age()} {life.spark} {hearts(life)};")

@@ -3,7 +3,7 @@ import random
 import test_tabs { BoundingBox, BrowserTab, css, wait }
 import ./habits { Habit }
 import ./life { Life, Move, replay }
-import ./lives { moves_until }
+import ./lives { moves_until, sail_away }
 import ./story/script
 import ./tabs { open_after, save_of, text_of }
 
@@ -134,13 +134,22 @@ fn buttons(life: Life) -> List<(Text, Move)> {
     :in_kitchen(kitchen, _) => [
       (css("#onward"), if kitchen.visitors_left() > 0 { :open_door } else { :leave_kitchen }),
     ]
+    :called(promise) => {
+      offers = Habit.all.filter(_ => life.spark >= 2).map(habit => {
+        version = script.answer_at(promise.made_at, habit)
+        (css(".answer", showing: version), Move.answer(:offer(habit)))
+      })
+
+      offers + [(css(".let-drop"), Move.answer(:let_drop))]
+    }
+    :answered(_) => [(css("#onward"), :end_call)]
     :near_sea | :at_sea => []
   }
 }
 
 // The model keeps its own clock and its own note of the last move, and follows the rule's words.
 test "however a life is pressed through, it saves just the moves that the rule allows" {
-  set_time_limit(120s)
+  set_time_limit(240s)
   var rng = random.new(each(0..4))
   var moves = List<Move>(), was_dull = false, since_press = 1s
   tab = open_after([])
@@ -170,6 +179,35 @@ test "however a life is pressed through, it saves just the moves that the rule a
   expect text_of(tab, "h2") == "You can smell the sea."
 }
 
+test "a run of Enter stops at a call, and leaves it unanswered" {
+  tab = open_after(moves_until(29, :toil, []))
+  for _ in 0..20 {
+    tab.press("enter")
+    wait(200ms)
+  }
+
+  expect text_of(tab, "h2, #ledger strong") == "Otto calls | age 30"
+}
+
+// The years on either side of this call are dull.
+test "a quick press doesn't answer a call, take its verdict away or live its year" {
+  set_time_limit(120s)
+  means = each(Means.all)
+  tab = open_after(moves_until(48, :toil, [:commute]))
+  press_by(tab, means, busy)
+  drum(tab, means, css(".answer:first-child"), 2)
+  drum(tab, means, "Let it drop", 4)
+  expect text_of(tab, "h2") == "Nell calls"
+  wait(500ms)
+  press_by(tab, means, "Let it drop")
+  drum(tab, means, css("#onward"), 4)
+  expect text_of(tab, "h2") == "You let it drop."
+  wait(500ms)
+  press_by(tab, means, css("#onward"))
+  drum(tab, means, busy, 4)
+  expect text_of(tab, "h2") == "Age 49"
+}
+
 // A life makes these moves only once, so the model above may not meet them in a hurry.
 test "a quick press doesn't take you to a lake or out to sea, or even ask" {
   set_time_limit(120s)
@@ -182,14 +220,14 @@ test "a quick press doesn't take you to a lake or out to sea, or even ask" {
   expect text_of(tab, "h2") == "You can smell the sea." and tab.count(css("dialog")) == 0
   wait(500ms)
   press_by(tab, means, css(button))
-  expect tab.is_visible(css(if lakes == 0 { "#shore" } else { "dialog" }))
+  expect tab.is_visible(css(if lakes == 0 { "#call" } else { "dialog" }))
 }
 
 test "a quick press doesn't start a life, or decide its first year" {
   set_time_limit(120s)
   means = each(Means.all)
-  tab = open_after(moves_until(75, :toil, []))
-  press_by(tab, means, css("#sail"))
+  tab = open_after(moves_until(75, :toil, []) + [:sail, :answer(:let_drop)])
+  press_by(tab, means, "Cast off")
   drum(tab, means, "Live again", 4)
   expect tab.is_visible(css("#shore")) and tab.count(css("dialog")) == 0
   tab.click("Start over")
@@ -229,7 +267,7 @@ test "a press on a choice that's grayed out keeps a run going" {
 
 // On a phone the dialog lies over the panel.
 test "a double click on a dialog's yes doesn't decide the year behind it" {
-  tab = open_after(moves_until(75, :toil, []) + [:sail])
+  tab = open_after(moves_until(75, :toil, []) + sail_away)
   tab.resize(390, 1100)
   tab.click("Live again")
   wait(2s)
@@ -242,7 +280,7 @@ test "a double click on a dialog's yes doesn't decide the year behind it" {
 test "a yes to living again counts as a press, so Enter just after it doesn't decide the first year" {
   set_time_limit(120s)
   (gap, age) = each((200ms, 9), (499ms, 9), (500ms, 10))
-  tab = open_after(moves_until(75, :toil, []) + [:sail])
+  tab = open_after(moves_until(75, :toil, []) + sail_away)
   tab.click("Live again")
   wait(2s)
   press_by(tab, each(Means.all), "Begin a new life")
@@ -284,7 +322,7 @@ test "a double click on a dialog's no doesn't live the dull year behind it" {
 }
 
 test "a run of clicks that begins on a dialog's yes stays stopped" {
-  tab = open_after(moves_until(75, :toil, []) + [:sail])
+  tab = open_after(moves_until(75, :toil, []) + sail_away)
   tab.resize(390, 1100)
   tab.click("Live again")
   wait(2s)

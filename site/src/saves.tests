@@ -1,15 +1,15 @@
 // A save is only a seed and some moves, so a change to the dice or the rules changes the lives that
 // people have saved. These saves are written out, and what they held was recorded from the page.
 import test_tabs { BrowserTab, css, open_blank_tab }
-import ./tabs { text_of }
+import ./tabs { choose, click_slowly, text_of }
 
 with test_tabs
 
-fn open_save(moves: [Text]) -> BrowserTab {
+fn open_save(moves: [Text], start: Str = `{"seed":20270109,`) -> BrowserTab {
   tab = open_blank_tab()
   tab.set_frame_rate(10)
   tab.visit("/")
-  tab.store(:local, "life", `{"seed":20270109,"moves":[` + moves.join(",") + "]}")
+  tab.store(:local, "life", "{start}" + `"moves":[` + moves.join(",") + "]}")
   tab.reload()
   tab
 }
@@ -90,4 +90,38 @@ test "moves that weren't allowed make no difference to a saved life" {
   tab = open_save([childhood] + bends + [lake, `{"visit_lake":"school"}`, `"pinch"`])
   expect text_of(tab, ".panel h2") == "The Long Commute"
   expect text_of(tab, ".panel, .standing") == expected
+}
+
+fn busy_years(count: Size) -> List<Text> { List.filled(count, Text(`{"choose":"toil"}`)) }
+
+fn until_23() -> List<Text> {
+  busy_years(3) + [`"go_round"`] + busy_years(8) + [`"go_round"`] + busy_years(3)
+}
+
+test "a life that was saved before there were calls goes on without them, and the next has them" {
+  set_time_limit(120s)
+  tab = open_save(until_23(), start: `{"seed":1,`)
+  choose(tab, "toil")
+  tab.reload()
+  choose(tab, "toil")
+  expect text_of(tab, "h2, #spark, .people li:first-child .hearts")
+    == "Age 25 | Spark: 4 of 12 | ♥♥♥♡♡"
+  tab.click("Start over")
+  tab.click("Give it up")
+  click_slowly(tab, "Set off")
+  for age in 9..24 {
+    if age is 12 | 20 { click_slowly(tab, css("#go-round")) }
+    choose(tab, "toil")
+  }
+
+  expect text_of(tab, "h2") == "Wren calls"
+}
+
+test "a saved answer to a call comes to the same as when it was saved" {
+  kept: Text = `{"answer":{"offer":"toil"}},"end_call"`
+  dropped: Text = `{"answer":"let_drop"},"end_call"`
+  moves = until_23() + busy_years(1) + [kept] + busy_years(3) + [`"go_round"`] + busy_years(3)
+  tab = open_save(moves + [dropped], start: `{"seed":1,"has_promises":true,`)
+  expect text_of(tab, "h2, #spark, .people .hearts")
+    == "Age 30 | Spark: 0 of 12 | ♥♥♥♥♥ | ♥♥♥♡♡ | ♥♥♥♡♡ | ♥♥♡♡♡"
 }

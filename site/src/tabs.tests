@@ -4,16 +4,18 @@ import test_tabs { BrowserTab, css, open_blank_tab, wait }
 import ./draw/curve { Point }
 import ./life { Move }
 
-pub fn open_after(moves: [Move], seed: Int = 1) -> BrowserTab {
+pub fn open_after(moves: [Move], seed: Int = 1, has_promises: Bool = true) -> BrowserTab {
   tab = open_blank_tab()
   tab.set_frame_rate(10)
   tab.visit("/")
-  tab.store(:local, "life", save_of(moves, seed: seed))
+  tab.store(:local, "life", save_of(moves, seed: seed, has_promises: has_promises))
   tab
 }
 
-pub fn save_of(moves: [Move], seed: Int = 1) -> Text {
-  `{"seed":` + "{seed}" + `,"moves":` + json.encode(moves.list()) + "}"
+// Without promises, this is a save as the page wrote it before there were calls.
+pub fn save_of(moves: [Move], seed: Int = 1, has_promises: Bool = true) -> Text {
+  rules = if has_promises { `,"has_promises":true` } else { "" }
+  `{"seed":` + "{seed}" + rules + `,"moves":` + json.encode(moves.list()) + "}"
 }
 
 // Waits for long enough that the next press isn't a quick one.
@@ -25,6 +27,12 @@ pub fn click_slowly(tab: BrowserTab, target: Str) {
 }
 
 pub fn choose(tab: BrowserTab, habit: Str) { click_slowly(tab, css("[data-habit={habit}]")) }
+
+// Lets a promise drop, and ends its call.
+pub fn let_drop(tab: BrowserTab) {
+  click_slowly(tab, "Let it drop")
+  click_slowly(tab, css("#onward"))
+}
 
 pub fn text_of(tab: BrowserTab, selector: Str) -> Text { tab.texts(css(selector)).join(" | ") }
 

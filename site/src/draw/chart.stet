@@ -15,9 +15,9 @@ pub data Chart {
 
 pub fn of(life: Life, is_squeezed: Bool) -> Chart {
   boat_age = match life.stage {
-    :living => F64(life.age()) + 0.5
     :at_neck(_) | :in_kitchen(_, _) => F64(life.age())
-    :near_sea | :at_sea => F64(last_age) + 0.25
+    :living | :called(_) | :answered(_) if life.age() < last_age => F64(life.age()) + 0.5
+    else => F64(last_age) + 0.25
   }
 
   neck = if life.stage is :at_neck(bend) { some(bend) } else { none }

@@ -3,8 +3,8 @@ import ../bends { Bend }
 import ../draw/curve { at }
 import ../draw/shore
 import ../life { Move }
-import ../lives { moves_until }
-import ../tabs { click_slowly, color_on, open_after, text_of }
+import ../lives { moves_until, sail_away }
+import ../tabs { click_slowly, color_on, let_drop, open_after, text_of }
 
 with test_tabs
 
@@ -15,8 +15,8 @@ const spouse_blue = (0x3d, 0x74, 0xb0)
 const nell_purple = (0x86, 0x63, 0xb5)
 const sand = (0xec, 0xd3, 0xa0)
 
-test "a life with no skips is seen off by the people from before it wore you out" {
-  tab = open_after(moves_until(75, :toil, []))
+test "an old life with no skips is seen off by the people from before it wore you out" {
+  tab = open_after(moves_until(75, :toil, [], has_promises: false), has_promises: false)
   tab.click("Sail out to sea")
   expect text_of(tab, "h2") == "Was just finishing something. Present throughout."
   expect text_of(tab, "#company").starts_with("Wren and Otto have come down to the shore")
@@ -31,7 +31,7 @@ test "a life with no skips is seen off by the people from before it wore you out
 test "someone who skips everything and tells it truly can be seen off by all five" {
   moves = moves_until(75, :toil, Bend.all)
     .map(move => if move is :reply(_) { Move.reply(:bluff(:toil)) } else { move })
-  tab = open_after(moves + [:sail], seed: 1)
+  tab = open_after(moves + [:sail, :answer(:offer(:toil)), :end_call], seed: 1)
   expect text_of(tab, "#company").starts_with("Wren, Otto, Pike, Callum and Nell have come down")
   wait(200ms)
   coats = List.filled_by(5, i => color_on(tab, "#shore", shore.standing_place(i) + at(10.0, -66.0)))
@@ -39,7 +39,10 @@ test "someone who skips everything and tells it truly can be seen off by all fiv
 }
 
 test "one person can see you off alone" {
-  tab = open_after(moves_until(75, :toil, [:school]) + [:sail])
+  tab = open_after(
+    moves_until(75, :toil, [:school], has_promises: false) + [:sail],
+    has_promises: false,
+  )
   expect text_of(tab, "#company").starts_with("Callum has come down to the shore, and waves")
   wait(200ms)
   expect color_on(tab, "#shore", shore.standing_place(0) + at(10.0, -66.0)) == spouse_blue
@@ -49,6 +52,7 @@ test "someone who skips everything and admits it sails alone" {
   tab = open_after(moves_until(75, :roam, Bend.all))
   tab.click("Sail out to sea")
   tab.click("Leave them be")
+  let_drop(tab)
   expect text_of(tab, "h2") == "Has only stepped out. Is said to have had a lovely time."
   expect text_of(tab, "#company").starts_with("The beach is empty.")
   expect text_of(tab, "#ledger") == "12 lived + 63 skipped = age 75"
@@ -60,7 +64,7 @@ test "the tally counts each kind of reply, and a visited lake doesn't count as l
   bluffs = [1, 2, 3].flat_map(_ => [Move.open_door, Move.reply(:bluff(:roam))])
   before = moves_until(20, :toil, []) + [:pinch]
   after = moves_until(75, :toil, [:first_job, :waiting])[before.size + bluffs.size..]
-  tab = open_after(before + bluffs + after + [:visit_lake(:first_job), :sail], seed: 0)
+  tab = open_after(before + bluffs + after + [:visit_lake(:first_job)] + sail_away, seed: 0)
   expect text_of(tab, ".tally dd") == "18 of 24 | 30 | 2 | 1 | 3"
   tab.click("Read what you remember")
   ages = tab.texts(css(".diary strong"))
@@ -68,7 +72,7 @@ test "the tally counts each kind of reply, and a visited lake doesn't count as l
 }
 
 fn at_sea() -> BrowserTab {
-  open_after(moves_until(75, :toil, [:baby]) + [:visit_lake(:baby), :sail])
+  open_after(moves_until(75, :toil, [:baby]) + [:visit_lake(:baby)] + sail_away)
 }
 
 fn ending_and_diary(tab: BrowserTab) -> (Text, List<Text>) {

@@ -1,20 +1,20 @@
 import test_tabs { css }
 import ../habits { Habit }
-import ../lives { moves_until }
+import ../lives { drop_call, moves_until }
 import ../tabs { open_after, pause, save_of, text_of }
 
 with test_tabs
 
 // The last spark goes in the year that you're 30.
 test "the keyboard stays on your habit when the spark runs out" {
-  tab = open_after(moves_until(28, :bristle, []) + [:choose(:toil), :choose(:toil)])
+  tab = open_after(moves_until(28, :bristle, []) + [:choose(:toil), :choose(:toil)] + drop_call)
   tab.press_in(css("[data-habit=bristle]"), "enter")
   expect text_of(tab, ".choice:enabled .habit-tag") == "Keeping busy | Digging in"
   expect text_of(tab, ".choice:focus .habit-tag") == "Digging in"
 }
 
 test "the keyboard goes to a choice that's left when the spark runs out on another" {
-  tab = open_after(moves_until(28, :please, []) + [:choose(:toil), :choose(:toil)])
+  tab = open_after(moves_until(28, :please, []) + [:choose(:toil), :choose(:toil)] + drop_call)
   tab.press_in(css("[data-habit=bristle]"), "enter")
   expect text_of(tab, ".choice:enabled .habit-tag") == "Saying yes | Keeping busy"
   expect text_of(tab, ".choice:focus:enabled .habit-tag") == "Saying yes"
@@ -26,7 +26,7 @@ test "after any choice the keyboard is on an open one, and on the same one if th
   tab = open_after([])
   for second in Habit.all {
     for pressed in Habit.all {
-      moves = moves_until(28, usual, []) + [:choose(second), :choose(second)]
+      moves = moves_until(28, usual, []) + [:choose(second), :choose(second)] + drop_call
       tab.store(:local, "life", save_of(moves))
       choice = css("[data-habit={pressed.name}]")
       pause()

@@ -1,0 +1,72 @@
+// A call about a promise that has fallen due, and what came of your answer.
+import ../game
+import ../promises { Call, Promise }
+import ../story/calls
+import ./hearts { Hearts }
+import ./move_button { MoveButton }
+import ./visitors { quoted }
+import ./year { LastYear }
+
+pub view CallPanel(promise: Promise) {
+  if not promise.is_last() { <LastYear/> }
+  <hgroup>
+    <p class="eyebrow">"Age {promise.due_at} · what you promised at {promise.made_at}"</p>
+    <h2>"{game.cast.name(promise.person)} calls"</h2>
+  </hgroup>
+  <p class="prompt" id="call" tabindex="-1" autofocus>
+    {game.cast.fill_in(calls.about(promise).prompt)}
+  </p>
+  <p class="note" id="stakes">
+    "The right version costs two spark, and wins a heart. A wrong one costs two spark and two hearts. Letting it drop costs one heart."
+    if not game.life.can_afford_a_promise() {
+      <strong class="worn-out">" With under two spark, you can only let it drop."</strong>
+    }
+  </p>
+  <div class="choices" role="group" aria-labelledby="call">
+    for habit in game.life.versions_of(promise) {
+      <MoveButton
+        class="plain choice answer"
+        is_disabled={not game.life.can_afford_a_promise()}
+        on.press={game.play(:answer(:offer(habit)))}
+      >
+        {quoted(promise.made_at, habit)}
+      </MoveButton>
+    }
+    <MoveButton class="plain choice let-drop" on.press={game.play(:answer(:let_drop))}>
+      "Let it drop"
+    </MoveButton>
+  </div>
+}
+
+pub view VerdictPanel(call: Call) {
+  live person = call.promise.person
+  live name = game.cast.name(@person)
+
+  <div class="reaction" data-verdict={call.status().name} role="status">
+    <h2>{headline(call)}</h2>
+    if call.answer is :offer(habit) and habit != call.truth {
+      <p class="said">{quoted(call.promise.made_at, habit)}</p>
+    }
+    <p class="prompt">{outcome(call)}</p>
+    <p class="truth">
+      "{@name} has your promise by heart: {quoted(call.promise.made_at, call.truth)}"
+    </p>
+    <p class="standing-now">
+      "{@name}, {@person.role} " <Hearts count={game.life.fondness(@person)}/>
+    </p>
+  </div>
+  <MoveButton class="primary onward" id="onward" autofocus on.press={game.play(:end_call)}>
+    if call.promise.is_last() { "Cast off" } else { "Get on with the year" }
+  </MoveButton>
+}
+
+fn headline(call: Call) -> Text {
+  :offer(habit) = call.answer else return "You let it drop."
+  if habit == call.truth { "You keep your promise." } else { "That wasn’t the promise." }
+}
+
+fn outcome(call: Call) -> Text {
+  words = calls.about(call.promise)
+  :offer(habit) = call.answer else return game.cast.fill_in(words.dropped)
+  game.cast.fill_in(if habit == call.truth { words.kept.at(habit) } else { words.botched })
+}

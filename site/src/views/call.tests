@@ -1,0 +1,91 @@
+import test_tabs { BrowserTab, css }
+import ../life { Move }
+import ../lives { moves_until }
+import ../tabs { click_slowly, open_after, text_of }
+
+with test_tabs
+
+const by_boat = "“A trip to the seaside, in a homemade boat.”"
+const by_tandem = "“A trip to the seaside, by tandem.”"
+
+// Your spark, and the hearts of whoever is on that row of the list of people.
+fn standing(tab: BrowserTab, row: Int) -> Text {
+  text_of(tab, "#spark, .people li:nth-child({row}) .hearts")
+}
+
+fn after_a_reload(tab: BrowserTab) -> Text {
+  tab.reload()
+  text_of(tab, "main")
+}
+
+test "a call comes before its year, with its stakes and what came of the last year" {
+  tab = open_after(moves_until(24, :toil, []))
+  expect text_of(tab, ".eyebrow, h2") == "Age 24 · what you promised at 14 | Wren calls"
+  expect text_of(tab, ".last-year").starts_with("You burn the rubbish")
+  expect standing(tab, 1) == "Spark: 5 of 12 | ♥♥♥♡♡"
+  expect text_of(tab, "#stakes")
+    == "The right version costs two spark, and wins a heart. A wrong one costs two spark and two hearts. Letting it drop costs one heart."
+  expect tab.count(css(".answer:enabled")) == 4 and tab.count(css("[data-habit]")) == 0
+}
+
+test "a promise is kept, botched or dropped, and that takes no year and practices no habit" {
+  (answer, headline, outcome, after) = each(
+    (by_boat, "You keep your promise.", "You launch the boat", "Spark: 3 of 12 | ♥♥♥♥♡"),
+    (by_tandem, "That wasn’t the promise.", "You make all the", "Spark: 3 of 12 | ♥♡♡♡♡"),
+    ("Let it drop", "You let it drop.", "You say that this isn’t", "Spark: 5 of 12 | ♥♥♡♡♡"),
+  )
+
+  tab = open_after(moves_until(24, :toil, []))
+  expect text_of(tab, "main") == after_a_reload(tab)
+  tab.click(answer)
+  expect text_of(tab, "h2") == headline and text_of(tab, ".prompt").starts_with(outcome)
+  expect text_of(tab, ".truth") == "Wren has your promise by heart: {by_boat}"
+  expect standing(tab, 1) == after and after.ends_with(text_of(tab, ".reaction .hearts"))
+  expect text_of(tab, "main") == after_a_reload(tab)
+  click_slowly(tab, "Get on with the year")
+  expect text_of(tab, ".eyebrow, h2") == "The Bottom Rung · a dull year | Age 24"
+  expect text_of(tab, ".habits .times") == "0 | 15 | 0 | 0" and standing(tab, 1) == after
+}
+
+test "with one spark, you can only let a promise drop" {
+  tab = open_after(moves_until(30, :toil, []))
+  expect text_of(tab, "h2") == "Otto calls" and standing(tab, 2) == "Spark: 1 of 12 | ♥♥♥♥♡"
+  expect text_of(tab, ".choice:enabled") == "Let it drop"
+  expect text_of(tab, "#stakes").ends_with("With under two spark, you can only let it drop.")
+  tab.click("Let it drop")
+  expect standing(tab, 2) == "Spark: 1 of 12 | ♥♥♥♡♡"
+}
+
+test "your last two spark can keep a promise, and it still wins its heart" {
+  tab = open_after(moves_until(49, :toil, [:baby]))
+  expect standing(tab, 5) == "Spark: 2 of 12 | ♥♥♥♥♡"
+  tab.click("“A dog, once she masters the violin.”")
+  expect standing(tab, 5) == "Spark: 0 of 12 | ♥♥♥♥♥"
+}
+
+test "a call from the person you married uses their name" {
+  tab = open_after(moves_until(41, :toil, [:baby]))
+  expect text_of(tab, "h2") == "Callum calls" and text_of(tab, "#call").starts_with("Callum rings")
+  tab.click("“Tango lessons, every midwinter.”")
+  expect text_of(tab, ".prompt").contains("You tango with Callum")
+}
+
+fn near_the_sea() -> List<Move> { moves_until(75, :toil, [:baby, :waiting]) }
+
+test "the last call comes without a lake too, and then it's too late for one" {
+  tab = open_after(near_the_sea(), seed: 2)
+  expect tab.count(css(".lake-choice, .lake")) == 4
+  tab.click("Sail out to sea")
+  tab.click("Leave them be")
+  expect text_of(tab, "h2") == "Nell calls" and tab.count(css(".lake-choice, .lake")) == 0
+  click_slowly(tab, "Let it drop")
+  expect text_of(tab, "h2") == "You let it drop." and tab.count(css(".lake-choice, .lake")) == 0
+}
+
+test "two tabs can't answer one call twice" {
+  first = open_after(moves_until(24, :toil, []))
+  second = test_tabs.open_tab("/")
+  first.click(by_boat)
+  expect text_of(second, "h2") == "You keep your promise." and second.count(css(".choice")) == 0
+  expect standing(second, 1) == "Spark: 3 of 12 | ♥♥♥♥♡"
+}
