@@ -142,6 +142,13 @@ h1 {
 
 .worn-out { color: #96391f }
 
+.overdue {
+  padding-left: 0.8rem;
+  border-left: 3px solid #a8321f;
+  color: #96391f;
+  font-size: 0.95rem;
+}
+
 .onward:not(.primary) { background: var(--page) }
 
 .onward {

@@ -8,7 +8,7 @@ import ./habits { Habit, Practice }
 import ./kitchen { Exchange, Kitchen, Spot }
 import ./past { Ledger, Past, Year, first_age }
 import ./people { Cast, Person }
-import ./promises { Answer, Call, Promise }
+import ./promises { Answer, Call, Promise, Status }
 import ./story/script
 
 // Each dull year that you live uses up one spark, and a skip brings them all back.
@@ -322,6 +322,10 @@ fn Life.pinch(edit self) -> Bool {
   skipped = @past.skip(bend.length(), @seed)
   @lakes.push(bend)
   @spark = full_spark
+  if @promise_due_in(bend) is some(promise) {
+    @change_fondness(promise.person, Status.missed.fondness)
+  }
+
   @stage = :in_kitchen(Kitchen(skipped, @seed), bend)
   true
 }
@@ -361,6 +365,11 @@ fn Life.sail(edit self) -> Bool {
 
 fn Life.promise_due(self) -> Promise? {
   if @has_promises { promises.due_at(@age()) } else { none }
+}
+
+// The promise that pinching off `bend` misses.
+pub fn Life.promise_due_in(self, bend: Bend) -> Promise? {
+  if @has_promises { promises.due_in(bend) } else { none }
 }
 
 // A call has its own order, which says nothing of the order at the kitchen door.

@@ -2,17 +2,18 @@
 import ./bends { Bend }
 import ./dice { Seed }
 import ./habits { Habit }
-import ./life { Life, Move }
+import ./life { Life, Move, replay }
 
 // Plays one habit until you reach `age`, and stops before any call that comes then. It pinches off
-// `skipped`, owns up in each kitchen, and lets each promise drop.
+// `skipped`, owns up in each kitchen, and lets each promise drop. The moves begin with `start`.
 pub fn moves_until(
   age: Int,
   habit: Habit,
   skipped: [Bend],
   has_promises: Bool = true,
+  start: List<Move> = [],
 ) -> List<Move> {
-  var moves = List<Move>(), life = Life(0, has_promises: has_promises)
+  var moves = start, life = replay(0, start, has_promises: has_promises)
   while life.age() < age or life.stage is :in_kitchen(_, _) {
     move: Move = match life.stage {
       :at_neck(bend) => if skipped.has(bend) { :pinch } else { :go_round }
@@ -34,6 +35,12 @@ pub fn moves_until(
   moves
 }
 
+// Pinches off the first bend, turns over the photograph of Wren's tonsils, and tells a story about
+// that promise. With seed 1 it's Otto who asks, and he wasn't there.
+pub fn telling_otto(story: Habit) -> List<Move> {
+  moves_until(12, :toil, []) + [:pinch, :look(:left_photo), :open_door, :reply(:bluff(story))]
+}
+
 pub const drop_call: List<Move> = [:answer(:let_drop), :end_call]
 
 // From near the sea, out to it.
@@ -47,5 +54,5 @@ pub fn life_at(
   has_promises: Bool = true,
 ) -> Life {
   moves = moves_until(age, habit, skipped, has_promises: has_promises)
-  life.replay(seed, moves, has_promises: has_promises)
+  replay(seed, moves, has_promises: has_promises)
 }

@@ -43,9 +43,11 @@ pub type Answer = offer(Habit) | let_drop
 
 // `fondness` is what it wins from the person that you promised.
 pub table Status | fondness: Int {
+  open | 0
   kept           | 1
   botched        | -2
   dropped        | -1
+  missed | -1
 }
 
 // A call that you've answered. The caller has told you the `truth`.

@@ -1,6 +1,7 @@
-import test_tabs { BrowserTab, css }
+import test_tabs { BrowserTab, css, wait }
+import ../bends { Bend }
 import ../life { Move }
-import ../lives { moves_until }
+import ../lives { moves_until, telling_otto }
 import ../tabs { click_slowly, open_after, text_of }
 
 with test_tabs
@@ -72,6 +73,21 @@ test "a call from the person you married uses their name" {
 
 fn near_the_sea() -> List<Move> { moves_until(75, :toil, [:baby, :waiting]) }
 
+test "the last call comes once you've chosen to sail, and the shore is counted after it" {
+  (answer, hearts, company) = each(
+    ("“To give him the family stories, in a book.”", "♥♥♥♥♡", "Pike and Nell have come down"),
+    ("Let it drop", "♥♥♡♡♡", "Pike has come down"),
+  )
+
+  tab = open_after(near_the_sea() + [:visit_lake(:waiting)], seed: 2)
+  tab.click("Sail out to sea")
+  expect text_of(tab, "h2") == "Nell calls" and standing(tab, 5).ends_with("♥♥♥♡♡")
+  click_slowly(tab, answer)
+  expect standing(tab, 5).ends_with(hearts)
+  click_slowly(tab, "Cast off")
+  expect text_of(tab, "#company").starts_with(company)
+}
+
 test "the last call comes without a lake too, and then it's too late for one" {
   tab = open_after(near_the_sea(), seed: 2)
   expect tab.count(css(".lake-choice, .lake")) == 4
@@ -88,4 +104,34 @@ test "two tabs can't answer one call twice" {
   first.click(by_boat)
   expect text_of(second, "h2") == "You keep your promise." and second.count(css(".choice")) == 0
   expect standing(second, 1) == "Spark: 3 of 12 | ♥♥♥♥♡"
+}
+
+test "a neck warns of the promise that a pinch would miss, and the kitchen says whose it was" {
+  tab = open_after(moves_until(20, :toil, [], start: telling_otto(:roam)))
+  expect text_of(tab, ".overdue")
+    == "Your promise to Wren falls due at 24. Pinch off this bend and you’ll miss it, which costs a heart."
+  expect text_of(tab, ".people .hearts") == "♥♥♡♡♡ | ♥♥♥♡♡ | ♥♡♡♡♡"
+  tab.click(css("#pinch"))
+  wait(3s)
+  expect text_of(tab, ".overdue")
+    == "Your promise to Wren fell due at 24, and the other you missed it. That has cost you a heart."
+  expect text_of(tab, ".people .hearts") == "♥♡♡♡♡ | ♥♥♥♡♡ | ♥♡♡♡♡ | ♥♥♡♡♡"
+}
+
+test "each neck but the first warns of its own promise, and none does in an old life" {
+  has_promises = each(true, false)
+  warnings = Bend.all.map(bend => {
+    moves = moves_until(bend.from, :toil, [], has_promises: has_promises)
+    tab = open_after(moves, has_promises: has_promises)
+    (warning, _) = text_of(tab, ".overdue").replace("Your promise to ", "").cut('.')
+    tab.close()
+    Text(warning)
+  })
+
+  expect warnings.join("; ")
+    == if has_promises {
+      "; Wren falls due at 24; Otto falls due at 30; Callum falls due at 41; Nell falls due at 49; Wren falls due at 60; Otto falls due at 68"
+    } else {
+      "; ; ; ; ; ; "
+    }
 }

@@ -28,10 +28,10 @@ test "an old life with no skips is seen off by the people from before it wore yo
   expect color_on(tab, "#shore", shore.standing_place(2) + coat) == sand
 }
 
-test "someone who skips everything and tells it truly can be seen off by all five" {
-  moves = moves_until(75, :toil, Bend.all)
+test "an old life that skips everything and tells it truly can be seen off by all five" {
+  moves = moves_until(75, :toil, Bend.all, has_promises: false)
     .map(move => if move is :reply(_) { Move.reply(:bluff(:toil)) } else { move })
-  tab = open_after(moves + [:sail, :answer(:offer(:toil)), :end_call], seed: 1)
+  tab = open_after(moves + [:sail], seed: 1, has_promises: false)
   expect text_of(tab, "#company").starts_with("Wren, Otto, Pike, Callum and Nell have come down")
   wait(200ms)
   coats = List.filled_by(5, i => color_on(tab, "#shore", shore.standing_place(i) + at(10.0, -66.0)))

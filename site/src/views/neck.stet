@@ -19,6 +19,13 @@ pub view NeckPanel(bend: Bend) {
   <p class="prompt">
     "{bend.length()} years: {@dull} dull ones, and {bend.length() - @dull} that people will remember."
   </p>
+  if game.life.promise_due_in(bend) is some(promise) {
+    name = game.cast.name(promise.person)
+
+    <p class="overdue" id="due">
+      "Your promise to {name} falls due at {promise.due_at}. Pinch off this bend and you’ll miss it, which costs a heart."
+    </p>
+  }
   <div class="choices">
     <MoveButton class="plain choice large" id="go-round" autofocus on.press={game.play(:go_round)}>
       <strong>"Go the long way round"</strong>
@@ -26,7 +33,7 @@ pub view NeckPanel(bend: Bend) {
         "Choose every year yourself. The dull ones cost {@dull} spark, and you have {game.life.spark}."
       </small>
     </MoveButton>
-    <MoveButton class="plain choice large" id="pinch" on.press={pinching.cut()}>
+    <MoveButton class="plain choice large" id="pinch" aria-describedby="due" on.press={pinching.cut()}>
       <strong>"Pinch it off"</strong>
       <small>
         "Wake up at {bend.to} with all your spark, and some explaining to do. The other you will get by on {autopilot_habits()}."

@@ -41,6 +41,13 @@ view Arrival(kitchen: Kitchen, bend: Bend) {
   <p class="prompt">
     "The kettle is on. Someone with your face has been living here, and getting by on {in_words(kitchen.habits_used())}."
   </p>
+  if game.life.promise_due_in(bend) is some(promise) {
+    name = game.cast.name(promise.person)
+
+    <p class="overdue">
+      "Your promise to {name} fell due at {promise.due_at}, and the other you missed it. That has cost you a heart."
+    </p>
+  }
   <p>
     "Look around. Each thing that happened has left a photograph and, somewhere, a keepsake. Either one rules out half of the answers."
   </p>

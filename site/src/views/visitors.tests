@@ -10,7 +10,8 @@ with test_tabs
 
 // Someone who only keeps busy has skipped from 20 to 27. They promised their Saturdays to the pie
 // shop, burned Pike's lawn and married Callum. With this seed, Otto asks about his own promise.
-// Then Wren asks about the lawn and Otto about the wedding, though neither was there.
+// Then Wren asks about the lawn and Otto about the wedding, though neither was there. Wren's
+// promise was missed, which has cost a heart.
 fn arrive() -> BrowserTab { open_after(moves_until(20, :toil, []) + [:pinch], seed: 0) }
 
 fn tell(tab: BrowserTab, answer: Str) {
@@ -22,7 +23,7 @@ const admit = "Admit that you don’t remember"
 
 test "the true story wins a heart" {
   tab = arrive()
-  expect text_of(tab, ".people .hearts") == "♥♥♥♡♡ | ♥♥♥♡♡ | ♥♥♡♡♡ | ♥♥♡♡♡"
+  expect text_of(tab, ".people .hearts") == "♥♥♡♡♡ | ♥♥♥♡♡ | ♥♥♡♡♡ | ♥♥♡♡♡"
   tab.click("Answer the door (3 waiting)")
   expect text_of(tab, "#question").contains("what did we shake hands on?")
   click_slowly(tab, "“My Saturdays, for the pie shop.”")
@@ -38,7 +39,7 @@ test "someone in the photograph catches a false story, and tells you the true on
   expect text_of(tab, "h2") == "Otto knows better."
   expect text_of(tab, ".truth")
     == "Otto has two ideas for a business, and nobody else to tell. Check his figures. The pie shop could work, if someone worked. You promise him all your Saturdays."
-  expect text_of(tab, ".people .hearts") == "♥♥♥♡♡ | ♥♡♡♡♡ | ♥♥♡♡♡ | ♥♥♡♡♡"
+  expect text_of(tab, ".people .hearts") == "♥♥♡♡♡ | ♥♡♡♡♡ | ♥♥♡♡♡ | ♥♥♡♡♡"
 }
 
 test "someone who isn't in the photograph believes a false story, and gives nothing away" {
@@ -51,7 +52,7 @@ test "someone who isn't in the photograph believes a false story, and gives noth
   expect text_of(tab, "#question").contains("Pike won’t say good morning to you.")
   click_slowly(tab, "“My brass band played in the shed.”")
   expect text_of(tab, "h2") == "Wren believes you." and tab.count(css(".truth")) == 0
-  expect text_of(tab, ".reaction .hearts") == "♥♥♥♥♡"
+  expect text_of(tab, ".reaction .hearts") == "♥♥♥♡♡"
 }
 
 test "Pike doesn't catch you out over a parcel while the story says that he was out" {
