@@ -142,7 +142,8 @@ h1 {
 
 .worn-out { color: #96391f }
 
-.overdue {
+.overdue,
+.found-out {
   padding-left: 0.8rem;
   border-left: 3px solid #a8321f;
   color: #96391f;

@@ -384,12 +384,20 @@ pub fn Life.can_afford_a_promise(self) -> Bool { @spark >= promises.spark_cost }
 fn Life.answer(edit self, answer: Answer) -> Bool {
   :called(promise) = @stage else return false
   if answer is :offer(_) and not @can_afford_a_promise() { return false }
-  call = Call { promise, answer, truth: @past.years[promise.made_at - first_age].habit }
-  @change_fondness(promise.person, call.status().fondness)
+  truth = @past.years[promise.made_at - first_age].habit
+  undeceived = Person.all.filter(person => @has_deceived(person, promise.made_at, truth))
+  call = Call { promise, answer, truth, undeceived }
+  for person in Person.all { @change_fondness(person, call.hearts_from(person)) }
   if answer is :offer(_) { @spark -= promises.spark_cost }
   @calls.push(call)
   @stage = :answered(call)
   true
+}
+
+fn Life.has_deceived(self, person: Person, age: Int, truth: Habit) -> Bool {
+  @exchanges.any(it => {
+    it.asker == person and it.age == age and it.verdict == :believed and it.reply != :bluff(truth)
+  })
 }
 
 fn Life.end_call(edit self) -> Bool {

@@ -1,5 +1,6 @@
 // The seven promises, and what comes of one when it falls due.
 import ./bends { Bend, last_age }
+import ./bluff { Verdict }
 import ./habits { Habit }
 import ./people { Person }
 
@@ -50,12 +51,19 @@ pub table Status | fondness: Int {
   missed | -1
 }
 
-// A call that you've answered. The caller has told you the `truth`.
-pub data Call { promise: Promise, answer: Answer, truth: Habit }
+// A call that you've answered. The caller has told you the `truth`, and word of it has reached the
+// `undeceived`, who had believed a false story.
+pub data Call { promise: Promise, answer: Answer, truth: Habit, undeceived: List<Person> }
 
 pub fn Call.status(self) -> Status {
   match @answer {
     :offer(habit) => if habit == @truth { :kept } else { :botched }
     :let_drop => :dropped
   }
+}
+
+// Finding out later costs as much as being caught at the door.
+pub fn Call.hearts_from(self, person: Person) -> Int {
+  (if person == @promise.person { @status().fondness } else { 0 })
+    + (if @undeceived.has(person) { Verdict.caught.fondness } else { 0 })
 }

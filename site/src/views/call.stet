@@ -2,9 +2,8 @@
 import ../game
 import ../promises { Call, Promise }
 import ../story/calls
-import ./hearts { Hearts }
 import ./move_button { MoveButton }
-import ./visitors { quoted }
+import ./visitors { StandingNow, quoted }
 import ./year { LastYear }
 
 pub view CallPanel(promise: Promise) {
@@ -39,8 +38,7 @@ pub view CallPanel(promise: Promise) {
 }
 
 pub view VerdictPanel(call: Call) {
-  live person = call.promise.person
-  live name = game.cast.name(@person)
+  live name = game.cast.name(call.promise.person)
 
   <div class="reaction" data-verdict={call.status().name} role="status">
     <h2>{headline(call)}</h2>
@@ -51,9 +49,13 @@ pub view VerdictPanel(call: Call) {
     <p class="truth">
       "{@name} has your promise by heart: {quoted(call.promise.made_at, call.truth)}"
     </p>
-    <p class="standing-now">
-      "{@name}, {@person.role} " <Hearts count={game.life.fondness(@person)}/>
-    </p>
+    <StandingNow person={call.promise.person}/>
+    for person in call.undeceived {
+      <p class="found-out">
+        "Word gets round. {game.cast.name(person)} believed your story about this, and now knows better. That costs two hearts."
+      </p>
+      <StandingNow person={person}/>
+    }
   </div>
   <MoveButton class="primary onward" id="onward" autofocus on.press={game.play(:end_call)}>
     if call.promise.is_last() { "Cast off" } else { "Get on with the year" }

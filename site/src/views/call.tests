@@ -135,3 +135,36 @@ test "each neck but the first warns of its own promise, and none does in an old 
       "; ; ; ; ; ; "
     }
 }
+
+test "after any answer, whoever believed a false story knows better and loses two hearts" {
+  (answer, after) = each(
+    (by_boat, "Spark: 8 of 12 | ♥♥♥♡♡"),
+    (by_tandem, "Spark: 8 of 12 | ♡♡♡♡♡"),
+    ("Let it drop", "Spark: 10 of 12 | ♥♡♡♡♡"),
+  )
+
+  tab = open_after(moves_until(24, :toil, [], start: telling_otto(:roam)))
+  expect text_of(tab, "#spark, .people .hearts") == "Spark: 10 of 12 | ♥♥♡♡♡ | ♥♥♥♥♡ | ♥♥♡♡♡"
+  tab.click(answer)
+  expect text_of(tab, "#spark, .people .hearts") == "{after} | ♥♥♡♡♡ | ♥♥♡♡♡"
+  expect text_of(tab, ".found-out, .found-out + p .hearts")
+    == "Word gets round. Otto believed your story about this, and now knows better. That costs two hearts. | ♥♥♡♡♡"
+}
+
+test "a true story costs nothing when the promise comes out" {
+  tab = open_after(moves_until(24, :toil, [], start: telling_otto(:toil)))
+  tab.click(by_boat)
+  expect standing(tab, 2) == "Spark: 8 of 12 | ♥♥♥♥♡" and tab.count(css(".found-out")) == 0
+}
+
+test "a lake says that a story was found out, unless its promise was missed" {
+  (skipped, since) = each(
+    (List<Bend>(), "Otto found that out when you were 24."),
+    (List.filled(1, Bend.first_job), "Otto still believes it."),
+  )
+
+  moves = moves_until(75, :toil, skipped, start: telling_otto(:roam))
+  tab = open_after(moves + [:visit_lake(:school)])
+  expect tab.texts(css(".you-said"))[0]
+    == "You told Otto, “A trip to the mountains, by tandem.” It wasn’t true, and {since}"
+}

@@ -3,6 +3,7 @@ import ../game
 import ../habits { Habit }
 import ../kitchen { Exchange }
 import ../past { Year }
+import ../promises { Call }
 import ../story/script
 import ./habit_tag { HabitTag }
 
@@ -34,9 +35,15 @@ fn looking_back(exchange: Exchange, truth: Habit) -> Text {
     "It was true."
   } else if exchange.verdict == :caught {
     "{name} knew better."
+  } else if game.life.calls.first_where(call => exposes(call, exchange)) is some(call) {
+    "It wasn’t true, and {name} found that out when you were {call.promise.due_at}."
   } else {
     "It wasn’t true, and {name} still believes it."
   }
 
   "You told {name}, “{script.answer_at(exchange.age, story)}” {verdict}"
+}
+
+fn exposes(call: Call, exchange: Exchange) -> Bool {
+  call.promise.made_at == exchange.age and call.undeceived.has(exchange.asker)
 }

@@ -3,6 +3,7 @@ import ../bends { Bend }
 import ../game
 import ../habits { Habit }
 import ../kitchen { Exchange, Kitchen, Question }
+import ../people { Person }
 import ../story/script
 import ./diary { Account }
 import ./habit_tag { in_words }
@@ -96,13 +97,17 @@ view Reaction(exchange: Exchange) {
       }
     </p>
     <p class="prompt">{response(exchange, @name)}</p>
-    <p class="standing-now">
-      "{@name}, {exchange.asker.role} " <Hearts count={game.life.fondness(exchange.asker)}/>
-    </p>
+    <StandingNow person={exchange.asker}/>
     if exchange.truth is some(habit) {
       <p class="truth"><Account age={exchange.age} habit={habit}/></p>
     }
   </div>
+}
+
+pub view StandingNow(person: Person) {
+  <p class="standing-now">
+    "{game.cast.name(person)}, {person.role} " <Hearts count={game.life.fondness(person)}/>
+  </p>
 }
 
 fn headline(exchange: Exchange, name: Str) -> Text {
