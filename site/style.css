@@ -111,7 +111,8 @@ h1 {
 }
 
 .panel .eyebrow,
-.standing h3 {
+.standing h3,
+.promises h3 {
   color: var(--faded-ink);
   font: 600 0.72rem/1.6 var(--font-sans);
   letter-spacing: 0.07em;
@@ -453,6 +454,40 @@ h1 {
 
 @keyframes beat { 30% { scale: 1.3 } }
 
+/* The list of promises */
+
+.promises { grid-column: 1 / -1 }
+
+.promises ul {
+  display: grid;
+  grid-template-columns: repeat(auto-fill, minmax(min(17rem, 100%), 1fr));
+  gap: 0.5rem;
+  margin: 0.3rem 0 0;
+  padding: 0;
+  list-style: none;
+}
+
+.promises li {
+  margin: 0;
+  padding: 0.4rem 0.7rem 0.5rem;
+  border: 1px solid var(--rule);
+  border-radius: 4px;
+  font-size: 0.88rem;
+}
+
+.promises header {
+  display: flex;
+  align-items: baseline;
+  gap: 0.5rem;
+}
+
+.promises b { margin-left: auto; color: #96391f; font-size: 0.78rem }
+.promises small { color: var(--faded-ink); font: 0.74rem var(--font-sans) }
+.promises p { font: 0.98rem / 1.25 var(--font-heading) }
+.promises [data-status="open"] { background: var(--sheet) }
+.promises [data-status="open"] b { color: #7a3d8f }
+.promises [data-status="kept"] b { color: #2f6f38 }
+
 @media (max-width: 58rem) {
   .game {
     grid-template-columns: minmax(0, 1fr);
@@ -470,6 +505,9 @@ h1 {
   .last-year ~ .prompt[aria-live] { min-height: 4.4rem }
   .choice { min-height: 2.8rem }
   .standing { padding: 0.4rem }
+
+  /* During a call, the list comes straight after it. */
+  .game:has(#call) .standing { order: 1 }
 }
 
 @media (prefers-reduced-motion: reduce) {

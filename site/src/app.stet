@@ -10,6 +10,7 @@ import ./views/estuary { EstuaryPanel }
 import ./views/kitchen_picture { KitchenPicture }
 import ./views/map { RiverMap }
 import ./views/neck { CrossingPanel, NeckPanel }
+import ./views/promise_list { PromiseList }
 import ./views/standing { Standing }
 import ./views/visitors { VisitorsPanel }
 import ./views/welcome { WelcomePanel }
@@ -41,6 +42,7 @@ view Page() {
     </div>
     <section class="panel" aria-label="What now"><Panel/></section>
     <Standing/>
+    <PromiseList/>
     <dialog.ConfirmDialog/>
     <tooltips.Tooltips/>
   </main>

@@ -5,7 +5,7 @@ import ./bends { Bend, last_age }
 import ./bluff { Reply }
 import ./dice { Seed }
 import ./habits { Habit, Practice }
-import ./kitchen { Exchange, Kitchen, Spot }
+import ./kitchen { Exchange, Hint, Kitchen, Spot }
 import ./past { Ledger, Past, Year, first_age }
 import ./people { Cast, Person }
 import ./promises { Answer, Call, Promise, Status }
@@ -54,6 +54,8 @@ pub type Life {
   pub readonly visited_lake: Bend? = none,
   pub readonly exchanges: List<Exchange> = [],
   pub readonly calls: List<Call> = [],
+  // What you found in the kitchens that you've left.
+  hints: List<Hint> = [],
 }
   // A kitchen's hints come from this life's own past, and from the bend that was just skipped.
   claim if @stage is :in_kitchen(kitchen, _) { kitchen.follows(@past.years) }
@@ -343,6 +345,7 @@ fn Life.reply(edit self, reply: Reply) -> Bool {
 fn Life.leave_kitchen(edit self) -> Bool {
   :in_kitchen(kitchen, _) = @stage else return false
   if kitchen.visitors_left() > 0 { return false }
+  @hints.extend(kitchen.hints())
   @stage = stage_at(@age(), @has_promises)
   true
 }
@@ -447,6 +450,34 @@ pub fn Life.diary(self) -> List<Year> {
 
 fn Life.is_in_visited_lake(self, year: Year) -> Bool {
   @visited_lake is some(bend) and bend.holds(year.age)
+}
+
+// A promise on your list. It has its `version` if you know that, and otherwise your `hints` at it.
+pub data Entry { promise: Promise, status: Status, version: Habit?, hints: List<Hint> }
+
+pub fn Life.promise_list(self) -> List<Entry> {
+  Promise.all.filter(promise => @is_listed(promise)).map(promise => @entry_for(promise))
+}
+
+fn Life.is_listed(self, promise: Promise) -> Bool {
+  if @stage is :in_kitchen(_, bend) and bend.holds(promise.made_at) { return false }
+  @has_promises and promise.made_at < @age()
+}
+
+fn Life.entry_for(self, promise: Promise) -> Entry {
+  status = @status_of(promise)
+  year = @past.years[promise.made_at - first_age]
+  is_known = not year.is_skipped
+    or @is_in_visited_lake(year)
+    or @exchanges.any(exchange => exchange.age == year.age and exchange.truth is not none)
+    or @calls.any(call => call.promise == promise)
+  if is_known { return Entry { promise, status, version: year.habit, hints: [] } }
+  Entry { promise, status, version: none, hints: @hints.filter(hint => hint.age == year.age) }
+}
+
+pub fn Life.status_of(self, promise: Promise) -> Status {
+  if @calls.first_where(call => call.promise == promise) is some(call) { return call.status() }
+  if @lakes.any(bend => @promise_due_in(bend) == promise) { :missed } else { :open }
 }
 
 // If you skipped your wedding, you meet your other half once you've left that kitchen.

@@ -106,6 +106,7 @@ test "a life that was saved before there were calls goes on without them, and th
   choose(tab, "toil")
   expect text_of(tab, "h2, #spark, .people li:first-child .hearts")
     == "Age 25 | Spark: 4 of 12 | ♥♥♥♡♡"
+  expect tab.count(css(".promises")) == 0
   tab.click("Start over")
   tab.click("Give it up")
   click_slowly(tab, "Set off")
@@ -114,7 +115,7 @@ test "a life that was saved before there were calls goes on without them, and th
     choose(tab, "toil")
   }
 
-  expect text_of(tab, "h2") == "Wren calls"
+  expect text_of(tab, "h2") == "Wren calls" and tab.count(css(".promises")) == 1
 }
 
 test "a saved answer to a call comes to the same as when it was saved" {
