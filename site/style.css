@@ -483,6 +483,7 @@ h1 {
 
 .promises b { margin-left: auto; color: #96391f; font-size: 0.78rem }
 .promises small { color: var(--faded-ink); font: 0.74rem var(--font-sans) }
+.promises h3 small { letter-spacing: 0; text-transform: none }
 .promises p { font: 0.98rem / 1.25 var(--font-heading) }
 .promises [data-status="open"] { background: var(--sheet) }
 .promises [data-status="open"] b { color: #7a3d8f }

@@ -4,11 +4,13 @@ import ../life { Life }
 import ../past { Year }
 
 // `neck` is the bend that could be pinched off now, and `is_squeezed` says that it's held down.
+// `due_ages` are those of the open promises on your list.
 pub data Chart {
   boat_age: F64,
   lakes: List<Bend>,
   diary: List<Year>,
   visited_lake: Bend?,
+  due_ages: List<Int>,
   neck: Bend?,
   is_squeezed: Bool,
 }
@@ -26,6 +28,7 @@ pub fn of(life: Life, is_squeezed: Bool) -> Chart {
     lakes: life.lakes,
     diary: life.diary(),
     visited_lake: life.visited_lake,
+    due_ages: life.promise_list().filter(it => it.status == :open).map(it => it.promise.due_at),
     neck,
     is_squeezed,
   }

@@ -117,6 +117,8 @@ fn beyond_the_bends(age: F64) -> Point {
   curve.along(headwater, progress(age, F64(first_age), F64(Bend.school.from)))
 }
 
-const year_marks = List.filled_by(last_age - first_age, i => position(F64(first_age + i) + 0.5, []))
+// There's one for the last age too, in the river's mouth, since a promise falls due there.
+const year_marks =
+  List.filled_by(last_age + 1 - first_age, i => position(F64(first_age + i) + 0.5, []))
 
 pub fn year_mark(age: Int) -> Point { year_marks[age - first_age] }

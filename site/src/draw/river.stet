@@ -15,6 +15,7 @@ const bank = "#35687a"
 const still_water = "#8fb8a4"
 const still_bank = "#527868"
 const pincer_color = "#a8321f"
+const promise_color = "#7a3d8f"
 const sand = "#ecd9a4"
 
 // On a small screen there's only room for the ages of each bend, and not for its name.
@@ -33,6 +34,7 @@ pub fn paint(pen: Pen, chart: Chart, motion: Motion, is_small: Bool) {
     name(pen, bend, chart.lakes.has(bend), is_small)
   }
 
+  for age in chart.due_ages { flag(pen, course.year_mark(age), is_small) }
   if chart.neck is some(bend) { pincers(pen, bend, motion, is_small) }
   boat(pen, course.position(motion.boat_age, chart.lakes), motion.seconds)
 }
@@ -122,6 +124,18 @@ fn year_mark(pen: Pen, age: Int, chart: Chart) {
   } else {
     arc(pen, point, radius - 0.8, (0.0, 1.0), 1.5, "rgb(255 255 255 / 0.9)")
   }
+}
+
+// Marks the year in which a promise falls due.
+fn flag(pen: Pen, foot: Point, is_small: Bool) {
+  size = if is_small { 1.6 } else { 1.0 }
+  top = foot - at(0.0, 30.0 * size)
+  pennant = [top, top + at(22.0, 7.0) * size, top + at(0.0, 15.0) * size, top]
+  line(pen, pennant, 4.0, "#fffaf0")
+  line(pen, [foot, top], 2.0 * size, ink)
+  shape(pen, pennant, promise_color)
+  disc(pen, foot, 8.0, "#fffaf0")
+  disc(pen, foot, 6.0, promise_color)
 }
 
 fn name(pen: Pen, bend: Bend, is_cut: Bool, is_small: Bool) {

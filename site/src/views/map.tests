@@ -165,3 +165,36 @@ test "the map has a lake for each bend that you cut off, and mist on those that 
     expect water.all(color => color == still_green) == (bend == :commute)
   }
 }
+
+const promise_purple = (0x7a, 0x3d, 0x8f)
+
+fn flagged_ages(tab: BrowserTab) -> Text {
+  tab.set_reduced_motion(true)
+  wait(1s)
+  List
+    .filled_by(67, i => 9 + i)
+    .filter(age => {
+      color_on(tab, "#river", course.year_mark(age)) == promise_purple
+    })
+    .map(age => "{age}")
+    .join(" ")
+}
+
+test "the map flags the year in which each open promise on the list is due, and no other" {
+  set_time_limit(120s)
+  (moves, ages) = each(
+    (moves_until(14, :toil, []), ""),
+    (moves_until(20, :toil, [:school]), "24"),
+    (moves_until(22, :toil, []), "24 30"),
+    (moves_until(26, :toil, []), "30"),
+    (moves_until(27, :toil, [:first_job]), "30"),
+    (moves_until(67, :toil, []), "68 75"),
+  )
+
+  expect flagged_ages(open_after(moves)) == ages
+}
+
+test "an old life's map has no flags" {
+  moves = moves_until(22, :toil, [], has_promises: false)
+  expect flagged_ages(open_after(moves, has_promises: false)) == ""
+}

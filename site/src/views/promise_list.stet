@@ -9,7 +9,7 @@ pub view PromiseList() {
   if @entries.is_empty() { return }
 
   <section class="promises" aria-label="Promises">
-    <h3>"Promises"</h3>
+    <h3>"Promises " <small>"A flag on the map marks when an open one is due"</small></h3>
     <ul>
       // The open ones come first, so that the next to fall due is at the top.
       for entry in @entries.sorted_by(it => it.status != :open) key entry.promise {
