@@ -348,7 +348,7 @@ h1 {
 }
 
 .diary p { font: 1.03rem / 1.3 var(--font-heading) }
-.diary .dull p { color: var(--faded-ink); font-size: 0.95rem }
+.diary .dull p:not(.fell-due) { color: var(--faded-ink); font-size: 0.95rem }
 
 .diary .you-said {
   margin-top: 0.35rem;
@@ -357,6 +357,12 @@ h1 {
   background: #f8ecbf;
   font-size: 0.92rem;
   font-style: italic;
+}
+
+.diary p.fell-due {
+  margin: 0.15rem 0 0.35rem;
+  padding-left: 0.6rem;
+  border-left: 3px solid #7a3d8f;
 }
 
 /* The sea */

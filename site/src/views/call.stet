@@ -45,7 +45,7 @@ pub view VerdictPanel(call: Call) {
     if call.answer is :offer(habit) and habit != call.truth {
       <p class="said">{quoted(call.promise.made_at, habit)}</p>
     }
-    <p class="prompt">{outcome(call)}</p>
+    <p class="prompt">{outcome_of(call)}</p>
     <p class="truth">
       "{@name} has your promise by heart: {quoted(call.promise.made_at, call.truth)}"
     </p>
@@ -67,7 +67,7 @@ fn headline(call: Call) -> Text {
   if habit == call.truth { "You keep your promise." } else { "That wasn’t the promise." }
 }
 
-fn outcome(call: Call) -> Text {
+pub fn outcome_of(call: Call) -> Text {
   words = calls.about(call.promise)
   :offer(habit) = call.answer else return game.cast.fill_in(words.dropped)
   game.cast.fill_in(if habit == call.truth { words.kept.at(habit) } else { words.botched })

@@ -74,9 +74,14 @@ test "a call from the person you married uses their name" {
 fn near_the_sea() -> List<Move> { moves_until(75, :toil, [:baby, :waiting]) }
 
 test "the last call comes once you've chosen to sail, and the shore is counted after it" {
-  (answer, hearts, company) = each(
-    ("“To give him the family stories, in a book.”", "♥♥♥♥♡", "Pike and Nell have come down"),
-    ("Let it drop", "♥♥♡♡♡", "Pike has come down"),
+  (answer, hearts, company, kept) = each(
+    (
+      "“To give him the family stories, in a book.”",
+      "♥♥♥♥♡",
+      "Pike and Nell have come down",
+      "1 of 7",
+    ),
+    ("Let it drop", "♥♥♡♡♡", "Pike has come down", "0 of 7"),
   )
 
   tab = open_after(near_the_sea() + [:visit_lake(:waiting)], seed: 2)
@@ -86,6 +91,7 @@ test "the last call comes once you've chosen to sail, and the shore is counted a
   expect standing(tab, 5).ends_with(hearts)
   click_slowly(tab, "Cast off")
   expect text_of(tab, "#company").starts_with(company)
+  expect tab.texts(css(".tally dd"))[5] == kept
 }
 
 test "the last call comes without a lake too, and then it's too late for one" {

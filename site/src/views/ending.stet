@@ -4,6 +4,7 @@ import widgets/dialog
 import ../draw/shore
 import ../epitaph
 import ../game
+import ../promises { Promise }
 import ../story/script
 import ./diary { Diary }
 import ./frames
@@ -81,5 +82,15 @@ view Tally() {
     <div>
       <dt>"Times that you owned up"</dt><dd>"{@exchanges.count(it => it.reply == :own_up)}"</dd>
     </div>
+    if game.life.has_promises {
+      <div>
+        <dt>"Promises that you kept"</dt>
+        <dd>"{game.life.calls.count(call => call.status() == :kept)} of {Promise.all.size}"</dd>
+      </div>
+      <div>
+        <dt>"Stories that were found out later"</dt>
+        <dd>"{game.life.calls.sum(call => call.undeceived.size)}"</dd>
+      </div>
+    }
   </dl>
 }
