@@ -40,7 +40,14 @@ pub view CallPanel(promise: Promise) {
 pub view VerdictPanel(call: Call) {
   live name = game.cast.name(call.promise.person)
 
-  <div class="reaction" data-verdict={call.status().name} role="status">
+  // On a phone you may have scrolled down to the list, and a verdict is shorter than its call.
+  <div
+    class="reaction"
+    id="verdict"
+    data-verdict={call.status().name}
+    role="status"
+    on.mount={Window.scroll_into_view("verdict")}
+  >
     <h2>{headline(call)}</h2>
     if call.answer is :offer(habit) and habit != call.truth {
       <p class="said">{quoted(call.promise.made_at, habit)}</p>

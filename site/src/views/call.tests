@@ -174,3 +174,15 @@ test "a lake says that a story was found out, unless its promise was missed" {
   expect tab.texts(css(".you-said"))[0]
     == "You told Otto, “A trip to the mountains, by tandem.” It wasn’t true, and {since}"
 }
+
+test "on a phone, the verdict is in sight however far you had scrolled toward the list" {
+  tab = open_after(moves_until(68, :toil, []))
+  tab.set_reduced_motion(true)
+  tab.resize(360, 640)
+  tab.scroll_by(css("main"), 0.0, each(250.0, 400.0, 700.0))
+  wait(1s)
+  tab.click("Let it drop")
+  wait(1s)
+  verdict = tab.bounding_box(css(".reaction"))
+  expect verdict.y > -1.0 and verdict.y + verdict.height <= 640.0
+}
