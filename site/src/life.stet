@@ -471,7 +471,10 @@ fn Life.entry_for(self, promise: Promise) -> Entry {
     or @is_in_visited_lake(year)
     or @exchanges.any(exchange => exchange.age == year.age and exchange.truth is not none)
     or @calls.any(call => call.promise == promise)
-  if is_known { return Entry { promise, status, version: year.habit, hints: [] } }
+  if is_known {
+    return Entry { promise, status, version: year.habit, hints: [] }
+  }
+
   Entry { promise, status, version: none, hints: @hints.filter(hint => hint.age == year.age) }
 }
 

@@ -1,3 +1,4 @@
+import random
 import ./lives { life_at, moves_until }
 
 test "any set of bends can be pinched off, and the years still add up" (skipped: Set<Bend>) {
@@ -113,4 +114,120 @@ test "the true version of a skipped promise comes in each place about as often" 
   }
 
   expect places.all(times => 70 <= times <= 130)
+}
+
+// Whom each promise is to, when it's made and when it's due, as the rules give them.
+const schedule = [
+  (Person.wren, 14, 24), (:otto, 21, 30), (:spouse, 31, 41), (:nell, 36, 49), (:wren, 53, 60),
+  (:otto, 57, 68), (:nell, 66, 75),
+]
+
+// A plain account of the promises, which only watches the moves. Its lists follow `schedule`.
+data Model {
+  hearts: List<Int> = [1, 1, 0, 2, 2],
+  spark: Int = 12,
+  statuses: List<Status> = List.filled(7, :open),
+  listed: Set<Int> = Set(),
+  known: Set<Int> = Set(),
+  found: List<Hint> = [],
+  fooled: List<(Int, Person)> = [],
+  found_out: Int = 0,
+}
+
+fn Model.win(edit self, person: Person, hearts: Int) {
+  @hearts[Int(person)] = (@hearts[Int(person)] + hearts).clamp(0, 5)
+}
+
+fn Model.settle(edit self, i: Int, status: Status, hearts: Int) {
+  expect @statuses[i] == :open
+  @statuses[i] = status
+  @win(schedule[i].0, hearts)
+}
+
+fn Model.follow(edit self, before: Life, move: Move, after: Life) {
+  age = before.age()
+  match (before.stage, move) {
+    (_, :choose(_)) => {
+      subject = script.episode_at(age)?.subject
+      if subject is some(person) and @spark > 0 { @win(person, 1) }
+      if subject is none and @spark > 0 { @spark -= 1 }
+      _ = @listed.add(age)
+      _ = @known.add(age)
+    }
+    (_, :pinch) => {
+      @spark = 12
+      for i, (_, _, due) in schedule {
+        if age <= due < after.age() { @settle(i, :missed, -1) }
+      }
+    }
+    (:in_kitchen(kitchen, _), :reply(reply)) => {
+      question = kitchen.question() else panic("someone is waiting")
+      was_there = kitchen.snapshots()
+        .any(it => { it.age == question.age and it.witnesses.has(question.asker) })
+
+      if was_there { _ = @known.add(question.age) }
+      :bluff(story) = reply else return
+      is_false = story != before.past.years[question.age - 9].habit
+      @win(question.asker, if is_false and was_there { -2 } else { 1 })
+      if is_false and not was_there { @fooled.push((question.age, question.asker)) }
+    }
+    (:in_kitchen(kitchen, bend), :leave_kitchen) => {
+      @found += kitchen.hints()
+      for year in bend.from..bend.to { _ = @listed.add(year) }
+    }
+    (_, :visit_lake(bend)) => for year in bend.from..bend.to { _ = @known.add(year) }
+    (_, :answer(answer)) => @answer(before, answer)
+    else => {}
+  }
+}
+
+fn Model.answer(edit self, life: Life, answer: Answer) {
+  i = schedule.find_where(it => it.2 == life.age()) else panic("no promise is due")
+  made = schedule[i].1
+  if answer is :offer(habit) {
+    expect @spark >= 2
+    @spark -= 2
+    is_right = habit == life.past.years[made - 9].habit
+    if is_right { @settle(i, :kept, 1) } else { @settle(i, :botched, -2) }
+  } else {
+    @settle(i, :dropped, -1)
+  }
+
+  _ = @known.add(made)
+  for (age, person) in copy @fooled {
+    if age == made {
+      @win(person, -2)
+      @found_out += 1
+    }
+  }
+}
+
+fn Model.list(self, life: Life) -> List<Entry> {
+  var entries = List<Entry>()
+  for i, (_, made, _) in schedule {
+    if not @listed.has(made) { continue }
+    version = if @known.has(made) { some(life.past.years[made - 9].habit) } else { none }
+    hints = @found.filter(hint => hint.age == made and version is none)
+    entries.push(Entry { promise: Promise.all[i], status: @statuses[i], version, hints })
+  }
+
+  entries
+}
+
+test "however you play, the hearts, the spark and the list agree with a plain account" (
+  seed: Seed,
+) {
+  moves = every_move() + [:sail]
+  var life = Life(seed), model = Model {}, rng = random.new(seed)
+  while life.stage is not :at_sea {
+    move = moves[rng.below(moves.size)]
+    before = copy life
+    if not life.make(move) { continue }
+    model.follow(before, move, life)
+    expect Person.all.map(person => life.fondness(person)) == model.hearts
+    expect life.spark == model.spark and life.promise_list() == model.list(life)
+  }
+
+  expect not model.statuses.has(:open)
+  expect life.calls.sum(call => call.undeceived.size) == model.found_out
 }
