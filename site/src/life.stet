@@ -63,7 +63,11 @@ pub type Life {
     @past.age() == bend.to and kitchen.is_made_from(@past.years[bend.from - first_age..], @seed)
   }
   // You can only visit a lake that you cut off, and only near the sea.
-  claim if @visited_lake is some(bend) { @lakes.has(bend) and @stage is :near_sea | :at_sea }
+  claim if @visited_lake is some(bend) {
+    @lakes.has(bend)
+      and @past.age() == last_age
+      and @stage is :near_sea | :called(_) | :answered(_) | :at_sea
+  }
   // The lakes are just the bends whose years were skipped. Each is behind you, and is listed once.
   claim every year in @past.years {
     year.is_skipped == any bend in @lakes { bend.from <= year.age < bend.to }
@@ -74,11 +78,33 @@ pub type Life {
   claim if @stage is :near_sea | :at_sea { @past.age() == last_age }
   claim if @stage is :living { @past.age() < last_age }
   claim if @stage is :at_neck(bend) { @past.age() == bend.from }
+  // A call comes at its promise's age, and its verdict is that of the answer you've just given.
+  claim if @stage is :called(promise) { @has_promises and @past.age() == promise.due_at }
+  claim if @stage is :answered(call) {
+    @past.age() == call.promise.due_at and @calls.last() == call
+  }
+  // A promise that's behind you was settled just once, by a call or a pinch, and no other has been.
+  claim every promise: Promise {
+    if @has_promises {
+      times_settled(promise, @calls, @lakes)
+        == (if is_behind(promise, @past.age(), @stage) { 1 } else { 0 })
+    }
+  }
+  claim @has_promises or @calls.is_empty()
   claim 0 <= @spark <= full_spark
   claim every _, fondness in @fondness_by_person { 0 <= fondness <= most_fondness }
   // The first year is always lived, so the autopilot always has a habit to use.
   claim if @past.years.is_empty() { @spark == full_spark }
   claim if @past.years.is_empty() { @stage is :living } else { not @past.years[0].is_skipped }
+
+spec fn times_settled(promise: Promise, calls: [Call], lakes: [Bend]) -> Int {
+  calls.count(call => call.promise == promise)
+    + lakes.count(bend => bend.from <= promise.due_at < bend.to)
+}
+
+spec fn is_behind(promise: Promise, age: Int, stage: Stage) -> Bool {
+  promise.due_at < age or (promise.due_at == age and stage is :answered(_) | :living | :at_sea)
+}
 
 pub fn Life.new(seed: Seed, has_promises: Bool = true) -> Life { Life { seed, has_promises } }
 
@@ -87,6 +113,7 @@ pub fn replay(seed: Seed, moves: [Move], has_promises: Bool = true) -> Life {
   // No list of moves, even one that was saved by hand, can make this panic or hang.
   claim never panics
   claim terminates
+  claim result.has_promises == has_promises
 
   var life = Life(seed, has_promises: has_promises)
   for move in moves { _ = life.make(move) }
@@ -115,8 +142,9 @@ pub fn Life.make(edit self, move: Move) -> Bool {
     @visited_lake == old @visited_lake
   }
 
-  // No move rewrites the past, or rolls the dice afresh.
+  // No move rewrites the past, or rolls the dice afresh, or changes which rules a life has.
   claim @past.years.starts_with(old @past.years) and @seed == old @seed
+  claim @has_promises == old @has_promises
 
   // Any bend can be pinched off, and then every one of its years is played out.
   claim if move is :pinch and old @stage is :at_neck(bend) {
@@ -133,8 +161,23 @@ pub fn Life.make(edit self, move: Move) -> Bool {
   }
 
   // Only you can put out to sea, so nothing takes you past your chance to visit a lake.
-  claim if @stage is :at_sea {
-    old @stage is :at_sea or (old @stage is :near_sea and move is :sail)
+  claim if @has_set_sail() {
+    old @has_set_sail() or (old @stage is :near_sea and move is :sail)
+  }
+
+  // A call takes any answer that you can afford, and nothing else ends it or adds to the record.
+  claim if move is :answer(answer) {
+    result == (old @stage is :called(_) and (answer is :let_drop or old @spark >= 2))
+      and (not result or @has_answered_call(old self, answer))
+  } else {
+    @calls == old @calls and (old @stage is not :called(_) or not result)
+  }
+
+  // You keep just the hints that you found in a kitchen.
+  claim if result and move is :leave_kitchen and old @stage is :in_kitchen(kitchen, _) {
+    @hints == old @hints + kitchen.hints()
+  } else {
+    @hints == old @hints
   }
 
   // What you've told people stays on record, and only a reply to a question adds to it.
@@ -193,17 +236,24 @@ pub fn Life.make(edit self, move: Move) -> Bool {
 
   claim @spark == match move {
     :pinch if result => 12
+    :answer(:offer(_)) if result => old @spark - 2
     :choose(_) if result and script.episode_at(old @age()) is none => max(old @spark - 1, 0)
     else => old @spark
   }
 
-  // Nobody thinks less of you unless they've just caught you in a false story.
+  // Nobody thinks less of you unless you've told them a false story, or not kept a promise to them.
   claim every person: Person {
     if @fondness(person) < old @fondness(person) {
-      move is :reply(:bluff(story))
-        and @exchanges.last() is some(exchange)
-        and exchange.asker == person
-        and story != @past.years[exchange.age - first_age].habit
+      match move {
+        :reply(:bluff(story)) => @exchanges.last() is some(exchange)
+          and exchange.asker == person
+          and story != @habit_at(exchange.age)
+        :answer(answer) => old @stage is :called(promise)
+          and ((promise.person == person and answer != :offer(@habit_at(promise.made_at)))
+            or @has_fooled(person, promise))
+        :pinch => @has_skipped_a_promise_to(person, old @age())
+        else => false
+      }
     }
   }
 
@@ -255,9 +305,52 @@ spec fn Life.hearts_won(self, before: Life, move: Move, person: Person) -> Int {
     return if is_about_them and before.spark > 0 { 1 } else { 0 }
   }
 
+  if move is :pinch {
+    return if @has_skipped_a_promise_to(person, before.age()) { -1 } else { 0 }
+  }
+
+  if move is :answer(answer) and before.stage is :called(promise) {
+    won = match answer {
+      :offer(habit) => if habit == @habit_at(promise.made_at) { 1 } else { -2 }
+      :let_drop => -1
+    }
+
+    return (if promise.person == person { won } else { 0 })
+      + (if @has_fooled(person, promise) { -2 } else { 0 })
+  }
+
   exchange = @exchanges.last() else return 0
   if move is not :reply(:bluff(_)) or exchange.asker != person { return 0 }
   if exchange.verdict == :caught { -2 } else { 1 }
+}
+
+spec fn Life.habit_at(self, age: Int) -> Habit { @past.years[age - first_age].habit }
+
+spec fn Life.has_skipped_a_promise_to(self, person: Person, since: Int) -> Bool {
+  @has_promises and any promise: Promise {
+    promise.person == person and since <= promise.due_at < @age()
+  }
+}
+
+// Whether `person` believed a story about `promise` that wasn't true.
+spec fn Life.has_fooled(self, person: Person, promise: Promise) -> Bool {
+  any exchange in @exchanges {
+    (exchange.asker, exchange.age, exchange.verdict) == (person, promise.made_at, :believed)
+      and exchange.reply != :bluff(@habit_at(promise.made_at))
+  }
+}
+
+// The caller says what you really promised, and word of it reaches just those that you had fooled.
+spec fn Life.has_answered_call(self, before: Life, answer: Answer) -> Bool {
+  :called(promise) = before.stage else return false
+  :answered(call) = @stage else return false
+  @calls == before.calls + [call]
+    and (call.promise, call.answer, call.truth) == (promise, answer, @habit_at(promise.made_at))
+    and every person: Person { call.undeceived.has(person) == @has_fooled(person, promise) }
+}
+
+spec fn Life.has_set_sail(self) -> Bool {
+  @age() == last_age and @stage is :called(_) | :answered(_) | :at_sea
 }
 
 spec fn Life.is_being_asked(self) -> Bool {
@@ -265,7 +358,7 @@ spec fn Life.is_being_asked(self) -> Bool {
 }
 
 // You're caught just when your story isn't what happened in the year that you were asked about, and
-// whoever asked is in that year's photograph.
+// whoever asked is in that year's photograph. Only such a person tells you the truth.
 spec fn Life.has_answered(self, before: Life, reply: Reply) -> Bool {
   :in_kitchen(kitchen, _) = before.stage else return false
   question = kitchen.question() else return false
@@ -276,6 +369,7 @@ spec fn Life.has_answered(self, before: Life, reply: Reply) -> Bool {
     and (exchange.asker, exchange.age, exchange.reply) == (question.asker, question.age, reply)
     and (exchange.verdict == :caught)
       == (is_false and kitchen.pictures(question.asker, question.age))
+    and (exchange.truth is not none) == kitchen.pictures(question.asker, question.age)
 }
 
 // With no spark left, you can only do what the autopilot would.
@@ -321,13 +415,13 @@ fn Life.go_round(edit self) -> Bool {
 
 fn Life.pinch(edit self) -> Bool {
   :at_neck(bend) = @stage else return false
-  skipped = @past.skip(bend.length(), @seed)
-  @lakes.push(bend)
-  @spark = full_spark
   if @promise_due_in(bend) is some(promise) {
     @change_fondness(promise.person, Status.missed.fondness)
   }
 
+  skipped = @past.skip(bend.length(), @seed)
+  @lakes.push(bend)
+  @spark = full_spark
   @stage = :in_kitchen(Kitchen(skipped, @seed), bend)
   true
 }
@@ -385,6 +479,14 @@ pub fn Life.versions_of(self, promise: Promise) -> List<Habit> {
 pub fn Life.can_afford_a_promise(self) -> Bool { @spark >= promises.spark_cost }
 
 fn Life.answer(edit self, answer: Answer) -> Bool {
+  claim every person: Person {
+    if result and @stage is :answered(call) {
+      @fondness(person) == (old @fondness(person) + call.hearts_from(person)).clamp(0, 5)
+    }
+  }
+
+  claim if result { @has_answered_call(old self, answer) }
+
   :called(promise) = @stage else return false
   if answer is :offer(_) and not @can_afford_a_promise() { return false }
   truth = @past.years[promise.made_at - first_age].habit
@@ -456,7 +558,36 @@ fn Life.is_in_visited_lake(self, year: Year) -> Bool {
 pub data Entry { promise: Promise, status: Status, version: Habit?, hints: List<Hint> }
 
 pub fn Life.promise_list(self) -> List<Entry> {
+  // A promise is on the list once you've lived its year or left its kitchen.
+  claim every promise: Promise {
+    is_in_its_kitchen = @stage is :in_kitchen(_, bend) and bend.from <= promise.made_at < bend.to
+    result.count(entry => entry.promise == promise)
+      == (if @has_promises and promise.made_at < @age() and not is_in_its_kitchen { 1 } else { 0 })
+  }
+
+  // It says what you promised just when you're allowed to know, and otherwise has what you found.
+  claim every entry in result {
+    if @may_know(entry.promise) {
+      entry.version == @habit_at(entry.promise.made_at) and entry.hints.is_empty()
+    } else {
+      entry.version is none and entry.hints == @hints.filter(it => it.age == entry.promise.made_at)
+    }
+  }
+
+  claim every entry in result { entry.status == @status_of(entry.promise) }
+
   Promise.all.filter(promise => @is_listed(promise)).map(promise => @entry_for(promise))
+}
+
+// You lived that year, or someone who was there has told or confirmed it, or you've visited its
+// lake.
+spec fn Life.may_know(self, promise: Promise) -> Bool {
+  not @past.years[promise.made_at - first_age].is_skipped
+    or (any exchange in @exchanges {
+      exchange.age == promise.made_at and exchange.truth is not none
+    })
+    or (any call in @calls { call.promise == promise })
+    or (@visited_lake is some(bend) and bend.from <= promise.made_at < bend.to)
 }
 
 fn Life.is_listed(self, promise: Promise) -> Bool {
@@ -475,10 +606,18 @@ fn Life.entry_for(self, promise: Promise) -> Entry {
     return Entry { promise, status, version: year.habit, hints: [] }
   }
 
-  Entry { promise, status, version: none, hints: @hints.filter(hint => hint.age == year.age) }
+  hints = @hints.filter(hint => hint.age == promise.made_at)
+  Entry { promise, status, version: none, hints }
 }
 
 pub fn Life.status_of(self, promise: Promise) -> Status {
+  claim (result == :open) == not (@has_promises and is_behind(promise, @age(), @stage))
+  claim (result == :missed)
+    == (@has_promises and any bend in @lakes { bend.from <= promise.due_at < bend.to })
+  claim every call in @calls {
+    if call.promise == promise { result == call.status() }
+  }
+
   if @calls.first_where(call => call.promise == promise) is some(call) { return call.status() }
   if @lakes.any(bend => @promise_due_in(bend) == promise) { :missed } else { :open }
 }
@@ -495,8 +634,16 @@ pub fn Life.cast(self) -> Cast {
   Cast { match_made: @past.years.first_where(year => year.age == people.wedding_age)?.habit }
 }
 
-// A quick press is heeded only while you can hurry. It then never decides an eventful year, a neck
-// or an answer, and never takes a verdict off the screen, since it can only live a dull year.
+// By the time you're at sea, each promise has been settled exactly once.
+pub proof fn every_promise_is_settled(life: Life, promise: Promise) {
+  claim if life.has_promises and life.stage is :at_sea {
+    times_settled(promise, life.calls, life.lakes) == 1 and life.status_of(promise) != :open
+  }
+}
+
+// A quick press is heeded only while you can hurry. It then never decides an eventful year, a neck,
+// a call or an answer, and never takes a verdict off the screen, since it can only live a dull
+// year.
 pub proof fn hurrying_is_harmless(life: Life, move: Move) {
   claim if life.can_hurry() and after(life, move) is some(next) {
     move is :choose(_)

@@ -44,11 +44,11 @@ pub type Answer = offer(Habit) | let_drop
 
 // `fondness` is what it wins from the person that you promised.
 pub table Status | fondness: Int {
-  open | 0
+  open           | 0
   kept           | 1
   botched        | -2
   dropped        | -1
-  missed | -1
+  missed         | -1
 }
 
 // A call that you've answered. The caller has told you the `truth`, and word of it has reached the
@@ -56,6 +56,10 @@ pub table Status | fondness: Int {
 pub data Call { promise: Promise, answer: Answer, truth: Habit, undeceived: List<Person> }
 
 pub fn Call.status(self) -> Status {
+  claim (result == :kept) == (@answer == :offer(@truth))
+  claim (result == :dropped) == (@answer == :let_drop)
+  claim result is :kept | :botched | :dropped
+
   match @answer {
     :offer(habit) => if habit == @truth { :kept } else { :botched }
     :let_drop => :dropped

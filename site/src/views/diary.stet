@@ -32,12 +32,15 @@ pub view Diary(years: List<Year>, label: Str) {
 view FellDue(age: Int) {
   promise = promises.due_at(age) else return
   name = game.cast.name(promise.person)
+
   if game.life.calls.first_where(call => call.promise == promise) is some(call) {
     <p class="fell-due">
       "{name} called about the promise that you made at {promise.made_at}: {quoted(promise.made_at, call.truth)} "
       <b>"You {call.status().name} it. "</b>
       {outcome_of(call)}
-      for person in call.undeceived { " {game.cast.name(person)} found out that your story was false." }
+      for person in call.undeceived {
+        " {game.cast.name(person)} found out that your story was false."
+      }
     </p>
   } else if game.life.status_of(promise) == :missed {
     <p class="fell-due">

@@ -33,7 +33,12 @@ pub view NeckPanel(bend: Bend) {
         "Choose every year yourself. The dull ones cost {@dull} spark, and you have {game.life.spark}."
       </small>
     </MoveButton>
-    <MoveButton class="plain choice large" id="pinch" aria-describedby="due" on.press={pinching.cut()}>
+    <MoveButton
+      class="plain choice large"
+      id="pinch"
+      aria-describedby="due"
+      on.press={pinching.cut()}
+    >
       <strong>"Pinch it off"</strong>
       <small>
         "Wake up at {bend.to} with all your spark, and some explaining to do. The other you will get by on {autopilot_habits()}."
