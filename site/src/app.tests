@@ -228,6 +228,13 @@ test "random clicks in the last kitchen break nothing" {
   click_about_at(64)
 }
 
+test "random clicks during a call break nothing" {
+  set_time_limit(120s)
+  tab = open_after(moves_until(49, :please, [:commute]))
+  tab.set_frame_rate(2)
+  tab.run_random_steps(40)
+}
+
 test "random clicks near the sea break nothing" {
   set_time_limit(120s)
   click_about_at(75)
