@@ -350,7 +350,8 @@ h1 {
 .diary p { font: 1.03rem / 1.3 var(--font-heading) }
 .diary .dull p:not(.fell-due) { color: var(--faded-ink); font-size: 0.95rem }
 
-.diary .you-said {
+.diary .you-said,
+.promises .reminder {
   margin-top: 0.35rem;
   padding: 0.4rem 0.6rem;
   border-radius: 4px;

@@ -555,7 +555,14 @@ fn Life.is_in_visited_lake(self, year: Year) -> Bool {
 }
 
 // A promise on your list. It has its `version` if you know that, and otherwise your `hints` at it.
-pub data Entry { promise: Promise, status: Status, version: Habit?, hints: List<Hint> }
+// `exchange` is what you told the visitor who asked about it.
+pub data Entry {
+  promise: Promise,
+  status: Status,
+  version: Habit?,
+  hints: List<Hint>,
+  exchange: Exchange?,
+}
 
 pub fn Life.promise_list(self) -> List<Entry> {
   // A promise is on the list once you've lived its year or left its kitchen.
@@ -598,16 +605,17 @@ fn Life.is_listed(self, promise: Promise) -> Bool {
 fn Life.entry_for(self, promise: Promise) -> Entry {
   status = @status_of(promise)
   year = @past.years[promise.made_at - first_age]
+  exchange = @exchanges.first_where(it => it.age == year.age)
   is_known = not year.is_skipped
     or @is_in_visited_lake(year)
-    or @exchanges.any(exchange => exchange.age == year.age and exchange.truth is not none)
+    or @exchanges.any(it => it.age == year.age and it.truth is not none)
     or @calls.any(call => call.promise == promise)
   if is_known {
-    return Entry { promise, status, version: year.habit, hints: [] }
+    return Entry { promise, status, version: year.habit, hints: [], exchange }
   }
 
   hints = @hints.filter(hint => hint.age == promise.made_at)
-  Entry { promise, status, version: none, hints }
+  Entry { promise, status, version: none, hints, exchange }
 }
 
 pub fn Life.status_of(self, promise: Promise) -> Status {

@@ -1,4 +1,5 @@
 import random
+import ./bluff { Verdict }
 import ./lives { life_at, moves_until }
 
 test "any set of bends can be pinched off, and the years still add up" (skipped: Set<Bend>) {
@@ -130,6 +131,7 @@ data Model {
   listed: Set<Int> = Set(),
   known: Set<Int> = Set(),
   found: List<Hint> = [],
+  said: Map<Int, Exchange> = Map(),
   fooled: List<(Int, Person)> = [],
   found_out: Int = 0,
 }
@@ -166,8 +168,10 @@ fn Model.follow(edit self, before: Life, move: Move, after: Life) {
         .any(it => { it.age == question.age and it.witnesses.has(question.asker) })
 
       if was_there { _ = @known.add(question.age) }
+      truth = before.past.years[question.age - 9].habit
+      @note_reply(question.asker, question.age, reply, if was_there { some(truth) } else { none })
       :bluff(story) = reply else return
-      is_false = story != before.past.years[question.age - 9].habit
+      is_false = story != truth
       @win(question.asker, if is_false and was_there { -2 } else { 1 })
       if is_false and not was_there { @fooled.push((question.age, question.asker)) }
     }
@@ -179,6 +183,19 @@ fn Model.follow(edit self, before: Life, move: Move, after: Life) {
     (_, :answer(answer)) => @answer(before, answer)
     else => {}
   }
+}
+
+// `truth` is what the asker knows. Nobody asks about a year twice.
+fn Model.note_reply(edit self, asker: Person, age: Int, reply: Reply, truth: Habit?) {
+  verdict: Verdict = match (reply, truth) {
+    (:own_up, none) => :shrugged
+    (:own_up, some(_)) => :forgiven
+    (:bluff(_), none) => :believed
+    (:bluff(story), some(habit)) => if story == habit { :remembered } else { :caught }
+  }
+
+  expect not @said.has(age)
+  @said[age] = Exchange { asker, age, reply, verdict, truth }
 }
 
 fn Model.answer(edit self, life: Life, answer: Answer) {
@@ -208,7 +225,9 @@ fn Model.list(self, life: Life) -> List<Entry> {
     if not @listed.has(made) { continue }
     version = if @known.has(made) { some(life.past.years[made - 9].habit) } else { none }
     hints = @found.filter(hint => hint.age == made and version is none)
-    entries.push(Entry { promise: Promise.all[i], status: @statuses[i], version, hints })
+    exchange = @said.get(made)
+    expect (exchange is not none) == life.past.years[made - 9].is_skipped
+    entries.push(Entry { promise: Promise.all[i], status: @statuses[i], version, hints, exchange })
   }
 
   entries

@@ -56,10 +56,13 @@ pub view Account(age: Int, habit: Habit) {
   {game.cast.fill_in(script.outcome_at(age, habit))}
 }
 
-fn looking_back(exchange: Exchange, truth: Habit) -> Text {
+// What you said at the door, and how it stands now. `truth` is none while you don't know it.
+pub fn looking_back(exchange: Exchange, truth: Habit?) -> Text {
   name = game.cast.name(exchange.asker)
   :bluff(story) = exchange.reply else return "You told {name} that you didn’t remember."
-  verdict = if story == truth {
+  verdict = if truth is none {
+    "{name} believes it. It may or may not be true."
+  } else if truth == story {
     "It was true."
   } else if exchange.verdict == :caught {
     "{name} knew better."

@@ -1,6 +1,7 @@
 // The promises that you know of, with as much as you've found out about each.
 import ../game
 import ../life { Entry }
+import ./diary { looking_back }
 import ./visitors { quoted }
 
 pub view PromiseList() {
@@ -40,6 +41,9 @@ view Card(entry: Entry) {
         </small>
         {game.cast.fill_in(hint.text)}
       </p>
+    }
+    if entry.exchange is some(exchange) {
+      <p class="reminder">{looking_back(exchange, entry.version)}</p>
     }
   </li>
 }

@@ -1,17 +1,23 @@
 import test_tabs { BrowserTab, css, wait }
+import ../habits { Habit }
 import ../kitchen { Spot }
 import ../life { Move }
 import ../lives { moves_until, sail_away, telling_otto }
-import ../tabs { choose, open_after, save_of, text_of }
+import ../tabs { choose, click_slowly, open_after, save_of, text_of }
 
 with test_tabs
 
-// Each entry's heading, and then its version or its clues.
+// Each entry's heading, then its version or its clues, and then its reminder.
 fn list_of(tab: BrowserTab) -> Text { text_of(tab, ".promises header > *, .promises p") }
 
 const wrens = "To Wren | made at 14, due at 24"
 const by_boat = "“A trip to the seaside, in a homemade boat.”"
 const caption = "Photograph: Wren, minus tonsils. Won’t let go of the bucket and spade."
+const told_false = "You told Otto, “A trip to the mountains, by tandem.”"
+const told_true = "You told Otto, {by_boat}"
+const believed = "Otto believes it. It may or may not be true."
+const admitted = "You told Otto that you didn’t remember."
+const found_out = "It wasn’t true, and Otto found that out when you were 24."
 
 test "a promise joins the list once you've lived its year, and says what you promised" {
   tab = open_after(moves_until(14, :toil, []))
@@ -25,7 +31,7 @@ test "a skipped promise joins the list as you leave its kitchen, with the captio
   tab = open_after(moves[..moves.size - 1])
   expect tab.count(css(".promises")) == 0
   tab.click("Back to the river")
-  expect list_of(tab) == "{wrens} | open | {caption}"
+  expect list_of(tab) == "{wrens} | open | {caption} | {told_false} {believed}"
 }
 
 test "the list has a year's keepsake only if you found it, and no other year's finds" {
@@ -38,17 +44,26 @@ test "the list has a year's keepsake only if you found it, and no other year's f
     lists.push(list_of(tab))
   }
 
-  expect lists.filter(list => list != "{wrens} | open") == [
-    "{wrens} | open | Keepsake: A library book, years overdue: Keels and Caulking for Beginners.",
+  expect lists.filter(list => list != "{wrens} | open | {admitted}") == [
+    "{wrens} | open | Keepsake: A library book, years overdue: Keels and Caulking for Beginners. | {admitted}",
   ]
 }
 
-test "the list says what you promised only if whoever asked about it was there" {
-  (seed, version) = each((1, ""), (2, " | {by_boat}"))
-  reply = each(Move.reply(:own_up), Move.reply(:bluff(:toil)), Move.reply(:bluff(:roam)))
+test "the list says what you promised, or judges your story, only if whoever asked was there" {
+  (seed, reply, card) = each(
+    (1, Move.reply(:own_up), Text(admitted)),
+    (1, Move.reply(:bluff(:toil)), "{told_true} {believed}"),
+    (1, Move.reply(:bluff(:roam)), "{told_false} {believed}"),
+    (2, Move.reply(:own_up), "{by_boat} | {admitted}"),
+    (2, Move.reply(:bluff(:toil)), "{by_boat} | {told_true} It was true."),
+    (2, Move.reply(:bluff(:roam)), "{by_boat} | {told_false} Otto knew better."),
+  )
+
   start = moves_until(12, :toil, []) + [:pinch, :open_door, reply]
   tab = open_after(moves_until(20, :toil, [], start: start), seed: seed)
-  expect list_of(tab) == "{wrens} | open{version}"
+  expect list_of(tab) == "{wrens} | open | {card}"
+  tab.reload()
+  expect list_of(tab) == "{wrens} | open | {card}"
 }
 
 test "once the caller has said what it was, the list does too, and how it was settled" {
@@ -60,9 +75,41 @@ test "once the caller has said what it was, the list does too, and how it was se
 
   ottos = "To Otto | made at 21, due at 30 | open | “My Saturdays, for the pie shop.”"
   tab = open_after(moves_until(24, :toil, [], start: telling_otto(:roam)))
-  expect list_of(tab) == "{wrens} | open | {caption} | {ottos}"
+  expect list_of(tab) == "{wrens} | open | {caption} | {told_false} {believed} | {ottos}"
   tab.click(answer)
-  expect list_of(tab) == "{ottos} | {wrens} | {status} | {by_boat}"
+  expect list_of(tab) == "{ottos} | {wrens} | {status} | {by_boat} | {told_false} {found_out}"
+}
+
+test "a card has only what you said about its own promise, and nothing if you lived its year" {
+  tab = open_after(moves_until(22, :toil, [:school]))
+  expect list_of(tab)
+    == "{wrens} | open | {admitted} | To Otto | made at 21, due at 30 | open | “My Saturdays, for the pie shop.”"
+}
+
+test "a call settles whether your story was true, and the card still says so at sea" {
+  (story, reminder) =
+    each((Habit.roam, "{told_false} {found_out}"), (Habit.toil, "{told_true} It was true."))
+
+  until_call = moves_until(24, :toil, [], start: telling_otto(story))
+  tab = open_after(until_call)
+  tab.click(by_boat)
+  expect text_of(tab, "h2, .reminder") == "You keep your promise. | {reminder}"
+  kept = until_call + [:answer(:offer(:toil))]
+  tab.store(:local, "life", save_of(moves_until(75, :toil, [], start: kept) + sail_away))
+  expect text_of(tab, ".eyebrow, .reminder") == "The sea | {reminder}"
+}
+
+test "a missed promise leaves your story in doubt, until you visit the lake of its making" {
+  (story, told, since) = each(
+    (Habit.roam, Text(told_false), "It wasn’t true, and Otto still believes it."),
+    (Habit.toil, Text(told_true), "It was true."),
+  )
+
+  tab = open_after(moves_until(75, :toil, [:first_job], start: telling_otto(story)))
+  expect list_of(tab).contains("{wrens} | missed | {caption} | {told} {believed} | To Otto")
+  tab.click("Visit Double Maths")
+  tab.click("Walk back")
+  expect list_of(tab).contains("{wrens} | missed | {by_boat} | {told} {since} | To Otto")
 }
 
 test "nothing on the page says what a missed promise was, until you visit the lake of its making" {
@@ -78,12 +125,32 @@ test "nothing on the page says what a missed promise was, until you visit the la
 
 test "a lake can tell you the last promise before it falls due" {
   tab = open_after(moves_until(75, :toil, [:baby, :waiting]), seed: 2)
-  expect list_of(tab).starts_with("To Nell | made at 66, due at 75 | open | To Wren")
+  expect list_of(tab).starts_with(
+    "To Nell | made at 66, due at 75 | open | You told Wren that you didn’t remember. | To Wren"
+  )
   tab.click("Visit Waiting Rooms")
   tab.click("Walk back")
   expect list_of(tab).starts_with(
     "To Nell | made at 66, due at 75 | open | “To give him the family stories, in a book.”"
   )
+}
+
+test "each card names its own visitor, and keeps up with a lake and then a call" {
+  // With this seed, Callum asks about his own promise, and Wren about one that she didn't hear.
+  start = moves_until(64, :toil, [:baby]) + [:pinch, :open_door, :reply(:bluff(:please))]
+  tab = open_after(moves_until(75, :toil, [], start: start), seed: 2)
+  wren = "You told Wren, “To give him the family stories, on Sundays.”"
+  callum = "You told Callum that you didn’t remember."
+  expect text_of(tab, ".reminder")
+    == "{wren} Wren believes it. It may or may not be true. | {callum}"
+  tab.click("Visit Waiting Rooms")
+  tab.click("Walk back")
+  expect text_of(tab, ".reminder")
+    == "{wren} It wasn’t true, and Wren still believes it. | {callum}"
+  click_slowly(tab, "Sail out to sea")
+  click_slowly(tab, "Let it drop")
+  expect text_of(tab, ".reminder")
+    == "{callum} | {wren} It wasn’t true, and Wren found that out when you were 75."
 }
 
 test "a clue on the list names the person you married" {
