@@ -80,6 +80,11 @@ view Asking(question: Question) {
   <p class="note">
     "A story that goes down well wins a heart, and being caught costs two. Admitting it costs nothing. You can still look around."
   </p>
+  if game.life.has_promises and @mystery.topic == :promise {
+    <p class="note">
+      "A false story may be found out when the promise falls due, and would cost two hearts then."
+    </p>
+  }
 }
 
 pub fn quoted(age: Int, habit: Habit) -> Text { "“{script.answer_at(age, habit)}”" }

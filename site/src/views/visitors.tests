@@ -163,3 +163,34 @@ test "Otto asks about the tonsils in words that suit him, whether or not he hear
   click_slowly(tab, "“A trip to the mountains, by tandem.”")
   expect text_of(tab, "h2") == verdict
 }
+
+const stakes = "A story that goes down well wins a heart, and being caught costs two. Admitting it costs nothing. You can still look around."
+
+const warning =
+  "A false story may be found out when the promise falls due, and would cost two hearts then."
+
+test "a question about a promise warns that word gets round, whether or not the asker was there" {
+  (seed, has_promises) = (each(1, 2), each(true, false))
+  moves = moves_until(12, :toil, []) + [:pinch, :open_door]
+  tab = open_after(moves, seed: seed, has_promises: has_promises)
+  expect text_of(tab, ".eyebrow, h2") == "What you promised · aged 14 | Otto asks"
+  expect tab.texts(css(".panel .note")).join(" ")
+    == if has_promises { "{stakes} {warning}" } else { Text(stakes) }
+  click_slowly(tab, admit)
+  click_slowly(tab, css("#onward"))
+  expect text_of(tab, ".eyebrow").ends_with("aged 16") and text_of(tab, ".panel .note") == stakes
+}
+
+test "of all the questions in a life, just the seven about promises have that warning" {
+  set_time_limit(120s)
+  moves = moves_until(75, :toil, Bend.all)
+  tab = open_after([])
+  var warned = List<Text>()
+  for i, move in moves {
+    if move != :open_door { continue }
+    tab.store(:local, "life", save_of(moves[..i + 1]))
+    if tab.is_visible(warning) { warned.push(text_of(tab, ".eyebrow")) }
+  }
+
+  expect warned == [14, 21, 31, 36, 53, 57, 66].map(age => "What you promised · aged {age}")
+}
