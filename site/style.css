@@ -496,6 +496,14 @@ h1 {
 .promises [data-status="open"] b { color: #7a3d8f }
 .promises [data-status="kept"] b { color: #2f6f38 }
 
+/* During a call, the map makes room for the list beside the answers. views/call.stet has this width too. */
+@media (min-width: 66rem) {
+  .game:has(#call) { grid-template-columns: minmax(0, 1fr) 18rem 25rem }
+  .game:has(#call) .panel { grid-column: 3; align-self: start }
+  .game:has(#call) .promises { grid-column: 2; grid-row: 2 / span 2 }
+  .game:has(#call) .promises h3 small { display: block }
+}
+
 @media (max-width: 58rem) {
   .game {
     grid-template-columns: minmax(0, 1fr);

@@ -12,7 +12,7 @@ pub view CallPanel(promise: Promise) {
     <p class="eyebrow">"Age {promise.due_at} · what you promised at {promise.made_at}"</p>
     <h2>"{game.cast.name(promise.person)} calls"</h2>
   </hgroup>
-  <p class="prompt" id="call" tabindex="-1" autofocus>
+  <p class="prompt" id="call" tabindex="-1" autofocus on.mount={bring_card_into_sight()}>
     {game.cast.fill_in(calls.about(promise).prompt)}
   </p>
   <p class="note" id="stakes">
@@ -35,6 +35,12 @@ pub view CallPanel(promise: Promise) {
       "Let it drop"
     </MoveButton>
   </div>
+}
+
+// In a wide window, style.css moves the list up from the foot of the page, where you may have been
+// reading it.
+fn bring_card_into_sight() {
+  if Window.matches_media("(min-width: 66rem)") { Window.scroll("html", 0, 0) }
 }
 
 pub view VerdictPanel(call: Call) {

@@ -1,8 +1,11 @@
 import test_tabs { BrowserTab, css, wait }
+import ../bends
+import ../dice { Seed }
 import ../habits { Habit }
 import ../kitchen { Spot }
-import ../life { Move }
+import ../life { Move, replay }
 import ../lives { moves_until, sail_away, telling_otto }
+import ../promises { Promise }
 import ../tabs { choose, click_slowly, open_after, save_of, text_of }
 
 with test_tabs
@@ -90,11 +93,11 @@ test "a call settles whether your story was true, and the card still says so at 
   (story, reminder) =
     each((Habit.roam, "{told_false} {found_out}"), (Habit.toil, "{told_true} It was true."))
 
-  until_call = moves_until(24, :toil, [], start: telling_otto(story))
-  tab = open_after(until_call)
+  called = moves_until(24, :toil, [], start: telling_otto(story))
+  tab = open_after(called)
   tab.click(by_boat)
   expect text_of(tab, "h2, .reminder") == "You keep your promise. | {reminder}"
-  kept = until_call + [:answer(:offer(:toil))]
+  kept = called + [:answer(:offer(:toil))]
   tab.store(:local, "life", save_of(moves_until(75, :toil, [], start: kept) + sail_away))
   expect text_of(tab, ".eyebrow, .reminder") == "The sea | {reminder}"
 }
@@ -178,4 +181,85 @@ test "on a phone, the promise that's due comes just under its call's answers" {
   card = tab.bounding_box(css(".promises li:first-child"))
   expect 0.0 < card.y - (panel.y + panel.height) < 60.0
   expect not tab.overflows_horizontally(css("html"))
+}
+
+const due_card = ".promises li:first-child"
+
+fn on_a_laptop(moves: [Move]) -> BrowserTab {
+  tab = open_after(moves)
+  tab.set_reduced_motion(true)
+  tab.resize(1280, 800)
+  wait(100ms)
+  tab
+}
+
+// The card that's due, the five answers, the spark and the hearts are all in the window, side by
+// side.
+fn expect_call_in_sight(tab: BrowserTab) {
+  expect tab.count(css(".choice")) == 5
+  for box in tab.bounding_boxes(css("{due_card}, .choice, #spark, .people")) {
+    expect 0.0 <= box.x and box.x + box.width <= 1280.0
+    expect 0.0 <= box.y and box.y + box.height <= 800.0
+  }
+
+  map = tab.bounding_box(css(".stage"))
+  card = tab.bounding_box(css(due_card))
+  expect map.x + map.width < card.x and card.x + card.width < tab.bounding_box(css(".panel")).x
+}
+
+test "at 1280 by 800, a call's card and answers are in sight, however far you had scrolled" {
+  start = moves_until(12, :toil, []) + [:pinch, :look(:left_photo), :look(:tin)]
+  tab = on_a_laptop(moves_until(23, :toil, [], start: start))
+  tab.scroll_by(css("main"), 0.0, each(0.0, 400.0))
+  wait(1s)
+  choose(tab, "toil")
+  wait(1s)
+  expect text_of(tab, "h2, {due_card} p")
+    == "Wren calls | {caption} | Keepsake: A library book, years overdue: Keels and Caulking for Beginners. | {admitted}"
+  expect_call_in_sight(tab)
+}
+
+test "a long list doesn't leave the card that's due above the window" {
+  tab = on_a_laptop(moves_until(67, :toil, [:school, :baby, :commute, :quiet_house]))
+  tab.scroll_by(css("main"), 0.0, 170.0)
+  wait(1s)
+  expect tab.bounding_box(css(".panel")).y < 0.0
+  choose(tab, "toil")
+  wait(1s)
+  expect text_of(tab, "h2, {due_card} strong") == "Otto calls | To Otto"
+  expect_call_in_sight(tab)
+}
+
+fn until_call(promise: Promise, start: List<Move> = []) -> List<Move> {
+  moves = moves_until(promise.due_at, :toil, [], start: start)
+  if promise.is_last() { moves + [:sail] } else { moves }
+}
+
+// A save in which the card that's due has both of its clues, and a story that was believed.
+fn with_fullest_card(promise: Promise) -> Text {
+  bend = bends.holding(promise.made_at) else panic("it was made in a bend")
+  looks = Spot.all.filter(spot => spot.slot < 3).map(spot => Move.look(spot))
+  stories = [1, 2, 3].flat_map(_ => [Move.open_door, Move.reply(:bluff(:bristle))])
+  moves = until_call(promise, start: moves_until(bend.from, :toil, []) + [:pinch] + looks + stories)
+  for seed in 0..100 {
+    if replay(Seed(seed), moves).promise_list().any(it => it.hints.size == 2) {
+      return save_of(moves, seed: seed)
+    }
+  }
+
+  panic("no seed gives both clues")
+}
+
+test "all seven calls fit 1280 by 800, with the fullest card or after living every year" {
+  set_time_limit(120s)
+  tab = on_a_laptop([])
+  for promise in Promise.all {
+    // Living every year leaves too little spark for any call but the first, which adds a warning.
+    for (save, lines) in [(with_fullest_card(promise), 3), (save_of(until_call(promise)), 1)] {
+      tab.store(:local, "life", save)
+      expect text_of(tab, "{due_card} header small").ends_with("due at {promise.due_at}")
+      expect tab.count(css("{due_card} p")) == lines
+      expect_call_in_sight(tab)
+    }
+  }
 }
