@@ -74,6 +74,10 @@ pub type Life {
   }
   claim every bend in @lakes { bend.to <= @past.age() }
   claim every i in 1..@lakes.size { @lakes[i - 1].to <= @lakes[i].from }
+  // You've only been asked about years that you skipped.
+  claim every exchange in @exchanges {
+    any bend in @lakes { bend.from <= exchange.age < bend.to }
+  }
   // The sea comes at the last age, and you live no year beyond it.
   claim if @stage is :near_sea | :at_sea { @past.age() == last_age }
   claim if @stage is :living { @past.age() < last_age }
@@ -582,6 +586,23 @@ pub fn Life.promise_list(self) -> List<Entry> {
   }
 
   claim every entry in result { entry.status == @status_of(entry.promise) }
+
+  // It has an exchange just when someone asked about that promise, and then it's one that you had.
+  claim every entry in result {
+    if entry.exchange is some(exchange) {
+      @exchanges.has(exchange) and exchange.age == entry.promise.made_at
+    } else {
+      every exchange in @exchanges { exchange.age != entry.promise.made_at }
+    }
+  }
+
+  // That's never about a year that you lived, and never carries a truth that you may not know.
+  claim every entry in result {
+    if entry.exchange is some(exchange) {
+      @past.years[entry.promise.made_at - first_age].is_skipped
+        and (exchange.truth is none or @may_know(entry.promise))
+    }
+  }
 
   Promise.all.filter(promise => @is_listed(promise)).map(promise => @entry_for(promise))
 }
