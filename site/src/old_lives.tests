@@ -1,5 +1,5 @@
-// Lives that were begun before there were calls. What they came to was recorded from the game as it
-// was then, so these figures should never change.
+// Lives that were begun before there were calls, or before there were reminders. What they came to
+// was recorded from the game as it was then, so these figures should never change.
 import codec
 import random
 import sha256
@@ -17,10 +17,14 @@ fn old_moves() -> List<Move> {
     + [:go_round, :pinch, :open_door, :reply(:own_up), :leave_kitchen, :sail]
 }
 
+fn call_moves() -> List<Move> {
+  Habit.all.map(habit => Move.answer(:offer(habit))) + [:answer(:let_drop), :end_call]
+}
+
 // Tries drawn moves all the way to the sea. Returns the life, and how it stood after each move.
-fn drawn_life(seed: u32) -> (Life, Text) {
-  moves = old_moves()
-  var life = Life(seed, has_promises: false), rng = random.new(seed), trail = ""
+fn drawn_life(seed: u32, has_promises: Bool = false) -> (Life, Text) {
+  moves = if has_promises { old_moves() + call_moves() } else { old_moves() }
+  var life = Life(seed, has_promises: has_promises), rng = random.new(seed), trail = ""
   for _ in 0..20_000 {
     if life.make(moves[rng.below(moves.size)]) {
       trail.add("{life.age()} {life.spark} {hearts(life)};")
@@ -60,4 +64,15 @@ test "two hundred old lives stand as they did after every move" {
 
   expect codec.hex(sha256.sha256(all))
     == "46ec766e55d2f1238417b6e42bcd016e06c3c2fd0445ecf4c10801cda422779c"
+}
+
+test "two hundred lives with calls stand as they did after every move" {
+  var all = ""
+  for seed in 0..200 {
+    (life, trail) = drawn_life(u32(seed), has_promises: true)
+    all.add("{trail} {account(life)}\n")
+  }
+
+  expect codec.hex(sha256.sha256(all))
+    == "596f5e984a78fdf91de3ba8e7d44a1df5e14d8d769a0e0a3fdf38708198f7980"
 }
