@@ -5,20 +5,9 @@ import ./habits { Habit }
 import ./life { Life, Move, replay }
 import ./lives { moves_until, sail_away }
 import ./story/script
-import ./tabs { open_after, save_of, text_of }
+import ./tabs { Means, open_after, press_by, save_of, text_of }
 
 with test_tabs
-
-type Means = mouse | finger | enter | space
-
-fn press_by(tab: BrowserTab, means: Means, button: Str) {
-  match means {
-    :mouse => tab.click(button)
-    :finger => tab.tap(button)
-    :enter => tab.press_in(button, "enter")
-    :space => tab.press_in(button, "space")
-  }
-}
 
 // Presses at once, and then five times a second.
 fn drum(tab: BrowserTab, means: Means, button: Str, count: Int) {

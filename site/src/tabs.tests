@@ -12,10 +12,31 @@ pub fn open_after(moves: [Move], seed: Int = 1, has_promises: Bool = true) -> Br
   tab
 }
 
+pub fn open_on_a_phone(moves: [Move], size: (Int, Int), seed: Int = 1) -> BrowserTab {
+  tab = open_blank_tab()
+  tab.set_frame_rate(2)
+  tab.add_touch_screen()
+  tab.resize(size.0, size.1)
+  tab.store(:local, "life", save_of(moves, seed: seed))
+  tab.visit("/")
+  tab
+}
+
 // Without promises, this is a save as the page wrote it before there were calls.
 pub fn save_of(moves: [Move], seed: Int = 1, has_promises: Bool = true) -> Text {
   rules = if has_promises { `,"has_promises":true` } else { "" }
   `{"seed":` + "{seed}" + rules + `,"moves":` + json.encode(moves.list()) + "}"
+}
+
+pub type Means = mouse | finger | enter | space
+
+pub fn press_by(tab: BrowserTab, means: Means, button: Str) {
+  match means {
+    :mouse => tab.click(button)
+    :finger => tab.tap(button)
+    :enter => tab.press_in(button, "enter")
+    :space => tab.press_in(button, "space")
+  }
 }
 
 // Waits for long enough that the next press isn't a quick one.
