@@ -1,8 +1,10 @@
 // A yes counts only half a second after the press that asked, and after any earlier press on it.
+import random
 import test_tabs { BrowserTab, css, wait }
 import ./bends { Bend }
+import ./life { Move }
 import ./lives { moves_until, sail_away }
-import ./tabs { open_after, open_on_a_phone, text_of }
+import ./tabs { Means, open_after, open_on_a_phone, press_by, save_of, text_of }
 
 with test_tabs
 
@@ -48,4 +50,73 @@ test "a quick yes doesn't spend the lake, and isn't kept for later" {
   expect text_of(tab, "h2") == "You can smell the sea. | Visit Double Maths?"
   tab.click("Walk back")
   expect text_of(tab, "h2") == "Double Maths"
+}
+
+// A button that asks first, on the screen that `moves` lead to.
+data Question { moves: List<Move>, button: Text, yes: Text }
+
+fn questions() -> List<Question> {
+  estuary = moves_until(75, :toil, [:school])
+  [
+    Question { moves: estuary, button: "Start over", yes: "Give it up" },
+    Question { moves: estuary + sail_away, button: "Live again", yes: "Begin a new life" },
+    Question { moves: estuary, button: css(".lake-choice"), yes: "Walk back" },
+    Question { moves: estuary, button: "Visit Double Maths", yes: "Walk back" },
+    Question { moves: estuary, button: "Sail out to sea", yes: "Leave them be" },
+  ]
+}
+
+test "however a question is pressed through, the first yes to count is the first after a pause" {
+  set_time_limit(240s)
+  seed = each(0..questions().size)
+  question = questions()[seed]
+  var rng = random.new(seed)
+  save = save_of(question.moves)
+  tab = open_after([])
+  tab.set_frame_rate(2)
+  for count in 0..4 {
+    tab.store(:local, "life", save)
+    wait(500ms)
+    press_by(tab, Means.all[count], question.button)
+    for _ in 0..2 * count {
+      wait([0ms, 200ms, 300ms, 450ms, 499ms][rng.below(5)])
+      press_by(tab, Means.all[rng.below(4)], question.yes)
+      expect tab.stored(:local, "life") == save and tab.is_visible(question.yes)
+    }
+
+    wait(500ms)
+    expect tab.stored(:local, "life") == save
+    press_by(tab, Means.all[rng.below(4)], question.yes)
+    expect tab.stored(:local, "life") != save and not tab.is_visible(question.yes)
+  }
+}
+
+// Stet drops a second tap in the same place, so the page hears no click for that one.
+test "a tap that lands on the yes as it appears counts as an earlier press on it" {
+  set_time_limit(120s)
+  (gap, age) = each((499ms, 75), (500ms, 9))
+  (tab, y) = at_sea_on_a_phone()
+  tap_at(tab, 290.0, y)
+  wait(300ms)
+  tap_at(tab, 290.0, y)
+  wait(gap)
+  tap_at(tab, 290.0, y)
+  expect text_of(tab, "#ledger strong") == "age {age}"
+}
+
+test "Cancel and Escape close any question at once, even just after a quick yes" {
+  set_time_limit(120s)
+  question = each(questions())
+  tab = open_after(question.moves)
+  tab.set_frame_rate(2)
+  for (is_escape, tries_yes) in [(true, false), (false, false), (true, true), (false, true)] {
+    tab.click(question.button)
+    wait(100ms)
+    if tries_yes { tab.click(question.yes) }
+    expect tab.is_visible(question.yes)
+    if is_escape { tab.press("escape") } else { tab.click("Cancel") }
+    expect not tab.is_visible(question.yes)
+    wait(500ms)
+    expect tab.stored(:local, "life") == save_of(question.moves)
+  }
 }
