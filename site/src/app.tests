@@ -111,7 +111,7 @@ test "a life survives a reload, and is only given up if you say so" {
   tab.click("Cancel")
   expect text_of(tab, "h2") == "Age 10"
   tab.click("Start over")
-  tab.click("Give it up")
+  click_slowly(tab, "Give it up")
   expect tab.is_visible("Set off") and text_of(tab, "#ledger") == "9 lived + 0 skipped = age 9"
 }
 
@@ -120,7 +120,7 @@ test "each life gets its own seed" {
   tab.click("Set off")
   first = tab.stored(:local, "life")
   tab.click("Start over")
-  tab.click("Give it up")
+  click_slowly(tab, "Give it up")
   click_slowly(tab, "Set off")
   expect text_of(tab, "h2") == "Age 9" and tab.stored(:local, "life") != first
 }
@@ -186,7 +186,7 @@ test "a whole life can be played from the first screen to the sea, skipping ever
 
   expect text_of(tab, "#ledger") == "39 lived + 36 skipped = age 75"
   tab.click("Visit Waiting Rooms")
-  tab.click("Walk back")
+  click_slowly(tab, "Walk back")
   expect tab.count(css(".diary li")) == 11 and tab.count(css(".you-said")) == 3
   click_slowly(tab, "Sail out to sea")
   let_drop(tab)

@@ -2,10 +2,9 @@
 // so no saved text can make a life that breaks its rules.
 import json { Json }
 import storage
-import widgets/dialog
 import ./dice { Seed }
 import ./life { Move, replay }
-import ./presses
+import ./questions
 
 // There's no seed until you set off. A save from before there were calls has no `has_promises`.
 pub data Saved { seed: Seed? = none, has_promises: Bool = false, moves: List<Move> = [] }
@@ -60,8 +59,6 @@ pub spec fn erases(shown: Saved, next: Saved) -> Bool {
 // meanwhile.
 pub fn confirm(title: Str, accept: Str, detail: Str = "", is_destructive: Bool = false) -> Bool {
   asked_about = copy @saved.value
-  is_sure =
-    await dialog.confirm(title, detail: detail, accept: accept, is_destructive: is_destructive)
-  presses.note_answer(is_sure)
+  is_sure = await questions.ask(title, accept, detail, is_destructive)
   is_sure and @saved.value == asked_about
 }

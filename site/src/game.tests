@@ -3,7 +3,7 @@
 import test_tabs { css, open_tab }
 import ./life { Move }
 import ./lives { moves_until, sail_away }
-import ./tabs { choose, open_after, save_of, text_of }
+import ./tabs { choose, click_slowly, open_after, save_of, text_of }
 
 with test_tabs
 
@@ -25,7 +25,7 @@ test "living again in a tab that has fallen behind doesn't erase a life, and the
   tab = open_after(moves_until(75, :toil, []) + sail_away)
   tab.store(:local, "life", save_of(moves_until(61, :roam, [])), is_heard: false)
   tab.click("Live again")
-  tab.click("Begin a new life")
+  click_slowly(tab, "Begin a new life")
   expect text_of(tab, "h2") == "Age 61"
   expect tab.stored(:local, "life") == save_of(moves_until(61, :roam, []))
 }
@@ -35,9 +35,9 @@ test "giving up one life doesn't erase the next, which another tab has begun" {
   first.click("Start over")
   second = open_tab("/")
   second.click("Live again")
-  second.click("Begin a new life")
+  click_slowly(second, "Begin a new life")
   choose(second, "roam")
-  first.click("Give it up")
+  click_slowly(first, "Give it up")
   expect text_of(second, "h2") == "Age 10"
 }
 
@@ -46,9 +46,9 @@ test "a yes to living again doesn't erase a life that another tab has begun mean
   first.click("Live again")
   second = open_tab("/")
   second.click("Live again")
-  second.click("Begin a new life")
+  click_slowly(second, "Begin a new life")
   for _ in 0..2 { choose(second, "roam") }
-  first.click("Begin a new life")
+  click_slowly(first, "Begin a new life")
   expect text_of(first, "h2") == "Age 11" and text_of(second, "h2") == "Age 11"
 }
 
@@ -115,6 +115,6 @@ test "an answer to a question saves nothing if the life has changed since it was
   tab.click(control)
   newest = save_of(moves, seed: 2)
   tab.store(:local, "life", newest, is_heard: each(false, true))
-  tab.click(answer)
+  click_slowly(tab, answer)
   expect tab.stored(:local, "life") == newest
 }

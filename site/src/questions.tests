@@ -53,41 +53,41 @@ test "a quick yes doesn't spend the lake, and isn't kept for later" {
 }
 
 // A button that asks first, on the screen that `moves` lead to.
-data Question { moves: List<Move>, button: Text, yes: Text }
+data Asker { moves: List<Move>, button: Text, yes: Text }
 
-fn questions() -> List<Question> {
+fn askers() -> List<Asker> {
   estuary = moves_until(75, :toil, [:school])
   [
-    Question { moves: estuary, button: "Start over", yes: "Give it up" },
-    Question { moves: estuary + sail_away, button: "Live again", yes: "Begin a new life" },
-    Question { moves: estuary, button: css(".lake-choice"), yes: "Walk back" },
-    Question { moves: estuary, button: "Visit Double Maths", yes: "Walk back" },
-    Question { moves: estuary, button: "Sail out to sea", yes: "Leave them be" },
+    Asker { moves: estuary, button: "Start over", yes: "Give it up" },
+    Asker { moves: estuary + sail_away, button: "Live again", yes: "Begin a new life" },
+    Asker { moves: estuary, button: css(".lake-choice"), yes: "Walk back" },
+    Asker { moves: estuary, button: "Visit Double Maths", yes: "Walk back" },
+    Asker { moves: estuary, button: "Sail out to sea", yes: "Leave them be" },
   ]
 }
 
 test "however a question is pressed through, the first yes to count is the first after a pause" {
   set_time_limit(240s)
-  seed = each(0..questions().size)
-  question = questions()[seed]
+  seed = each(0..askers().size)
+  asker = askers()[seed]
   var rng = random.new(seed)
-  save = save_of(question.moves)
+  save = save_of(asker.moves)
   tab = open_after([])
   tab.set_frame_rate(2)
   for count in 0..4 {
     tab.store(:local, "life", save)
     wait(500ms)
-    press_by(tab, Means.all[count], question.button)
+    press_by(tab, Means.all[count], asker.button)
     for _ in 0..2 * count {
       wait([0ms, 200ms, 300ms, 450ms, 499ms][rng.below(5)])
-      press_by(tab, Means.all[rng.below(4)], question.yes)
-      expect tab.stored(:local, "life") == save and tab.is_visible(question.yes)
+      press_by(tab, Means.all[rng.below(4)], asker.yes)
+      expect tab.stored(:local, "life") == save and tab.is_visible(asker.yes)
     }
 
     wait(500ms)
     expect tab.stored(:local, "life") == save
-    press_by(tab, Means.all[rng.below(4)], question.yes)
-    expect tab.stored(:local, "life") != save and not tab.is_visible(question.yes)
+    press_by(tab, Means.all[rng.below(4)], asker.yes)
+    expect tab.stored(:local, "life") != save and not tab.is_visible(asker.yes)
   }
 }
 
@@ -106,17 +106,17 @@ test "a tap that lands on the yes as it appears counts as an earlier press on it
 
 test "Cancel and Escape close any question at once, even just after a quick yes" {
   set_time_limit(120s)
-  question = each(questions())
-  tab = open_after(question.moves)
+  asker = each(askers())
+  tab = open_after(asker.moves)
   tab.set_frame_rate(2)
   for (is_escape, tries_yes) in [(true, false), (false, false), (true, true), (false, true)] {
-    tab.click(question.button)
+    tab.click(asker.button)
     wait(100ms)
-    if tries_yes { tab.click(question.yes) }
-    expect tab.is_visible(question.yes)
+    if tries_yes { tab.click(asker.yes) }
+    expect tab.is_visible(asker.yes)
     if is_escape { tab.press("escape") } else { tab.click("Cancel") }
-    expect not tab.is_visible(question.yes)
+    expect not tab.is_visible(asker.yes)
     wait(500ms)
-    expect tab.stored(:local, "life") == save_of(question.moves)
+    expect tab.stored(:local, "life") == save_of(asker.moves)
   }
 }

@@ -5,7 +5,7 @@ import ./habits { Habit }
 import ./life { Life, Move, replay }
 import ./lives { moves_until, sail_away }
 import ./story/script
-import ./tabs { Means, open_after, press_by, save_of, text_of }
+import ./tabs { Means, click_slowly, open_after, press_by, save_of, text_of }
 
 with test_tabs
 
@@ -220,7 +220,7 @@ test "a quick press doesn't start a life, or decide its first year" {
   drum(tab, means, "Live again", 4)
   expect tab.is_visible(css("#shore")) and tab.count(css("dialog")) == 0
   tab.click("Start over")
-  tab.click("Give it up")
+  click_slowly(tab, "Give it up")
   drum(tab, means, "Set off", 4)
   wait(500ms)
   press_by(tab, means, "Set off")
@@ -289,14 +289,6 @@ test "a no counts as a press too, however it's given" {
   wait(500ms)
   tab.click(busy)
   expect text_of(tab, "h2") == "Age 10"
-}
-
-test "a quick answer to a dialog is never ignored" {
-  tab = open_after(moves_until(75, :toil, [:school]))
-  tab.press_in(css(".lake-choice"), "enter")
-  wait(200ms)
-  tab.press_in("Walk back", "enter")
-  expect text_of(tab, ".panel h2") == "Double Maths"
 }
 
 test "a double click on a dialog's no doesn't live the dull year behind it" {

@@ -108,7 +108,7 @@ test "a life that was saved before there were calls goes on without them, and th
     == "Age 25 | Spark: 4 of 12 | ♥♥♥♡♡"
   expect tab.count(css(".promises")) == 0
   tab.click("Start over")
-  tab.click("Give it up")
+  click_slowly(tab, "Give it up")
   click_slowly(tab, "Set off")
   for age in 9..24 {
     if age is 12 | 20 { click_slowly(tab, css("#go-round")) }

@@ -98,7 +98,7 @@ test "the last call comes without a lake too, and then it's too late for one" {
   tab = open_after(near_the_sea(), seed: 2)
   expect tab.count(css(".lake-choice, .lake")) == 4
   tab.click("Sail out to sea")
-  tab.click("Leave them be")
+  click_slowly(tab, "Leave them be")
   expect text_of(tab, "h2") == "Nell calls" and tab.count(css(".lake-choice, .lake")) == 0
   click_slowly(tab, "Let it drop")
   expect text_of(tab, "h2") == "You let it drop." and tab.count(css(".lake-choice, .lake")) == 0

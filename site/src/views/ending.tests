@@ -51,7 +51,7 @@ test "one person can see you off alone" {
 test "someone who skips everything and admits it sails alone" {
   tab = open_after(moves_until(75, :roam, Bend.all))
   tab.click("Sail out to sea")
-  tab.click("Leave them be")
+  click_slowly(tab, "Leave them be")
   let_drop(tab)
   expect text_of(tab, "h2") == "Has only stepped out. Is said to have had a lovely time."
   expect text_of(tab, "#company").starts_with("The beach is empty.")
@@ -106,7 +106,7 @@ test "living again starts from nothing" {
   tab.click("Live again")
   tab.click("Cancel")
   click_slowly(tab, "Live again")
-  tab.click("Begin a new life")
+  click_slowly(tab, "Begin a new life")
   expect text_of(tab, "h2") == "Age 9" and text_of(tab, ".habits .times") == "0 | 0 | 0 | 0"
 }
 

@@ -2,7 +2,7 @@ import test_tabs { BrowserTab, css, wait }
 import ../draw/course
 import ../life { Move }
 import ../lives { moves_until }
-import ../tabs { color_on, open_after, text_of }
+import ../tabs { click_slowly, color_on, open_after, text_of }
 
 with test_tabs
 
@@ -14,7 +14,7 @@ test "a visit shows every year of that lake, and the other lake is closed for go
   tab = with_two_lakes()
   expect text_of(tab, ".lake-choice span") == "Double Maths | The Bottom Rung"
   tab.click(css(".lake-choice", showing: "The Bottom Rung"))
-  tab.click("Walk back")
+  click_slowly(tab, "Walk back")
   tab.reload()
   expect text_of(tab, ".diary strong")
     == "Age 20 | Age 21 | Age 22 | Age 23 | Age 24 | Age 25 | Age 26"
@@ -31,7 +31,7 @@ test "a lake can be chosen on the map, and you can change your mind until you wa
   tab.click("Visit Double Maths")
   tab.click("Cancel")
   tab.click("Visit The Bottom Rung")
-  tab.click("Walk back")
+  click_slowly(tab, "Walk back")
   expect text_of(tab, ".panel h2") == "The Bottom Rung"
 }
 
@@ -40,8 +40,8 @@ test "two tabs can't visit a lake each" {
   second = test_tabs.open_tab("/")
   first.click("Visit Double Maths")
   second.click("Visit The Bottom Rung")
-  first.click("Walk back")
-  second.click("Walk back")
+  click_slowly(first, "Walk back")
+  click_slowly(second, "Walk back")
   expect text_of(first, ".panel h2") == "Double Maths"
   expect text_of(second, ".panel h2") == "Double Maths"
 }

@@ -111,7 +111,7 @@ test "a missed promise leaves your story in doubt, until you visit the lake of i
   tab = open_after(moves_until(75, :toil, [:first_job], start: telling_otto(story)))
   expect list_of(tab).contains("{wrens} | missed | {caption} | {told} {believed} | To Otto")
   tab.click("Visit Double Maths")
-  tab.click("Walk back")
+  click_slowly(tab, "Walk back")
   expect list_of(tab).contains("{wrens} | missed | {by_boat} | {told} {since} | To Otto")
 }
 
@@ -120,7 +120,7 @@ test "nothing on the page says what a missed promise was, until you visit the la
   tab = open_after(moves_until(75, :toil, [:first_job], start: telling_otto(:roam)))
   expect list_of(tab).contains("{wrens} | missed | {caption}")
   tab.click("Visit {lake}")
-  tab.click("Walk back")
+  click_slowly(tab, "Walk back")
   expect list_of(tab).contains("{wrens} | missed | {if is_told { by_boat } else { caption }}")
   expect text_of(tab, ".diary").contains("in a boat that you’ll build") == is_told
   expect text_of(tab, "main").contains("seaside") == is_told
@@ -132,7 +132,7 @@ test "a lake can tell you the last promise before it falls due" {
     "To Nell | made at 66, due at 75 | open | You told Wren that you didn’t remember. | To Wren"
   )
   tab.click("Visit Waiting Rooms")
-  tab.click("Walk back")
+  click_slowly(tab, "Walk back")
   expect list_of(tab).starts_with(
     "To Nell | made at 66, due at 75 | open | “To give him the family stories, in a book.”"
   )
@@ -147,7 +147,7 @@ test "each card names its own visitor, and keeps up with a lake and then a call"
   expect text_of(tab, ".reminder")
     == "{wren} Wren believes it. It may or may not be true. | {callum}"
   tab.click("Visit Waiting Rooms")
-  tab.click("Walk back")
+  click_slowly(tab, "Walk back")
   expect text_of(tab, ".reminder")
     == "{wren} It wasn’t true, and Wren still believes it. | {callum}"
   click_slowly(tab, "Sail out to sea")
