@@ -102,6 +102,9 @@ h1 {
 
 .panel [tabindex="-1"] { outline: none }
 
+#heading,
+#due { scroll-margin-block: 0.5rem }
+
 .panel h2 {
   font-family: var(--font-heading);
   font-size: 1.75rem;

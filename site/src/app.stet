@@ -64,13 +64,14 @@ view Panel() {
     return
   }
 
+  // With a key, a tab that catches up from one neck or call to another brings that into sight.
   match game.life.stage {
     :living => <YearPanel/>
-    :at_neck(bend) => <NeckPanel bend={bend}/>
+    :at_neck(bend) => <NeckPanel key={bend} bend={bend}/>
     :in_kitchen(_, bend) if pinching.cut.running => <CrossingPanel bend={bend}/>
     :in_kitchen(kitchen, bend) => <VisitorsPanel kitchen={kitchen} bend={bend}/>
-    :called(promise) => <CallPanel promise={promise}/>
-    :answered(call) => <VerdictPanel call={call}/>
+    :called(promise) => <CallPanel key={promise} promise={promise}/>
+    :answered(call) => <VerdictPanel key={call.promise} call={call}/>
     :near_sea => <EstuaryPanel/>
     :at_sea => <EndingPanel/>
   }

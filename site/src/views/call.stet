@@ -3,12 +3,13 @@ import ../game
 import ../promises { Call, Promise }
 import ../story/calls
 import ./move_button { MoveButton }
+import ./sight
 import ./visitors { StandingNow, quoted }
 import ./year { LastYear }
 
 pub view CallPanel(promise: Promise) {
   if not promise.is_last() { <LastYear/> }
-  <hgroup>
+  <hgroup id="heading">
     <p class="eyebrow">"Age {promise.due_at} · what you promised at {promise.made_at}"</p>
     <h2>"{game.cast.name(promise.person)} calls"</h2>
   </hgroup>
@@ -41,20 +42,14 @@ pub view CallPanel(promise: Promise) {
 // reading it.
 fn bring_card_into_sight() {
   if Window.matches_media("(min-width: 66rem)") { Window.scroll("html", 0, 0) }
+  sight.show_heading("call")
 }
 
 pub view VerdictPanel(call: Call) {
   live name = game.cast.name(call.promise.person)
 
-  // On a phone you may have scrolled down to the list, and a verdict is shorter than its call.
-  <div
-    class="reaction"
-    id="verdict"
-    data-verdict={call.status().name}
-    role="status"
-    on.mount={Window.scroll_into_view("verdict")}
-  >
-    <h2>{headline(call)}</h2>
+  <div class="reaction" id="verdict" data-verdict={call.status().name} role="status">
+    <h2 id="heading" on.mount={sight.show_heading("verdict")}>{headline(call)}</h2>
     if call.answer is :offer(habit) and habit != call.truth {
       <p class="said">{quoted(call.promise.made_at, habit)}</p>
     }

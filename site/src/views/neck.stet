@@ -6,13 +6,14 @@ import ../pinching
 import ../story/script
 import ./habit_tag { in_words }
 import ./move_button { MoveButton }
+import ./sight
 import ./year { LastYear }
 
 pub view NeckPanel(bend: Bend) {
   live dull = script.dull_years_in(bend)
 
   <LastYear/>
-  <hgroup>
+  <hgroup id="heading" on.mount={sight.show_heading("due")}>
     <p class="eyebrow">"A bend ahead · {bend.ages()}"</p>
     <h2>{bend.title}</h2>
   </hgroup>

@@ -9,15 +9,16 @@ import ./diary { Account }
 import ./habit_tag { in_words }
 import ./hearts { Hearts }
 import ./move_button { MoveButton }
+import ./sight
 
 pub view VisitorsPanel(kitchen: Kitchen, bend: Bend) {
   if kitchen.question() is some(question) {
-    <Asking question={question}/>
+    <Asking key={question.age} question={question}/>
     return
   }
 
   if kitchen.exchanges.last() is some(exchange) {
-    <Reaction exchange={exchange}/>
+    <Reaction key={exchange.age} exchange={exchange}/>
   } else {
     <Arrival kitchen={kitchen} bend={bend}/>
   }
@@ -60,7 +61,7 @@ view Arrival(kitchen: Kitchen, bend: Bend) {
 view Asking(question: Question) {
   live mystery = script.mystery_at(question.age)
 
-  <hgroup>
+  <hgroup id="heading" on.mount={sight.show_heading("question")}>
     <p class="eyebrow">"{@mystery.topic.label} · aged {question.age}"</p>
     <h2>"{game.cast.name(question.asker)} asks"</h2>
   </hgroup>
@@ -92,8 +93,8 @@ pub fn quoted(age: Int, habit: Habit) -> Text { "“{script.answer_at(age, habit
 view Reaction(exchange: Exchange) {
   live name = game.cast.name(exchange.asker)
 
-  <div class="reaction" data-verdict={exchange.verdict.name} role="status">
-    <h2>{headline(exchange, @name)}</h2>
+  <div class="reaction" id="verdict" data-verdict={exchange.verdict.name} role="status">
+    <h2 id="heading" on.mount={sight.show_heading("verdict")}>{headline(exchange, @name)}</h2>
     <p class="said">
       if exchange.reply is :bluff(habit) {
         {quoted(exchange.age, habit)}
