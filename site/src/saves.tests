@@ -1,7 +1,8 @@
 // A save is only a seed and some moves, so a change to the dice or the rules changes the lives that
 // people have saved. These saves are written out, and what they held was recorded from the page.
 import test_tabs { BrowserTab, css, open_blank_tab }
-import ./tabs { choose, click_slowly, text_of }
+import ./lives { moves_until }
+import ./tabs { choose, click_slowly, save_of, text_of }
 
 with test_tabs
 
@@ -125,4 +126,31 @@ test "a saved answer to a call comes to the same as when it was saved" {
   tab = open_save(moves + [dropped], start: `{"seed":1,"has_promises":true,`)
   expect text_of(tab, "h2, #spark, .people .hearts")
     == "Age 30 | Spark: 0 of 12 | ♥♥♥♥♥ | ♥♥♥♡♡ | ♥♥♥♡♡ | ♥♥♡♡♡"
+}
+
+test "a life that an older game saved opens as it was, plays on, and once given up doesn't come back" {
+  set_time_limit(120s)
+  (has_promises, standing) = each(
+    (true, "♥♥♥♡♡ | ♥♥♥♡♡ | ♥♥♥♥♡ | ♥♥♡♡♡ | ♥♥♥♡♡ | open | open | dropped | missed"),
+    (false, "♥♥♥♥♡ | ♥♥♥♥♡ | ♥♥♥♥♡ | ♥♥♡♡♡ | ♥♥♥♡♡"),
+  )
+
+  plays_on = each(true, false)
+  moves = moves_until(40, :toil, [:baby], has_promises: has_promises)
+  tab = open_blank_tab()
+  tab.set_frame_rate(2)
+  tab.store(:local, "life", save_of(moves, has_promises: has_promises))
+  tab.visit("/")
+  expect text_of(tab, "h2, #spark, .people .hearts, .promises b")
+    == "Age 40 | Spark: 9 of 12 | {standing}"
+  if plays_on {
+    choose(tab, "toil")
+    tab.reload()
+    expect text_of(tab, "h2") == (if has_promises { "Callum calls" } else { "Age 41" })
+  }
+
+  tab.click("Start over")
+  click_slowly(tab, "Give it up")
+  tab.reload()
+  expect tab.is_visible("Set off")
 }

@@ -20,7 +20,7 @@ class Site(http.server.SimpleHTTPRequestHandler):
 
 
 class Browser:
-    """One tab, in a profile that outlasts `kill`."""
+    """One tab, in a profile that outlasts `kill` and `quit`."""
 
     def __init__(self, origin, profile):
         self.origin, self.profile = origin, profile
@@ -55,6 +55,11 @@ class Browser:
         self.process.wait()
         self.pipe.close()
 
+    def quit(self):
+        self.send("Browser.close")
+        self.process.wait()
+        self.pipe.close()
+
     def send(self, method, **params):
         command = {"id": 1, "method": method, "params": params, **self.session}
         self.pipe.sendall(json.dumps(command).encode() + b"\0")
@@ -84,6 +89,15 @@ class Browser:
     def visit(self, path="/", until=".panel h2"):
         self.send("Page.navigate", url=self.origin + path)
         self.wait_for(until)
+
+    def before_each_page(self, script):
+        self.send("Page.addScriptToEvaluateOnNewDocument", source=script)
+
+    def store_old_save(self, moves):
+        """Leaves a life where the game kept it before it could outlast a crash."""
+        self.visit("/icon.svg", until="svg")
+        save = json.dumps({"seed": 1, "has_promises": True, "moves": moves})
+        self.run(f"localStorage.setItem('life', {json.dumps(save)})")
 
     def press(self, selector):
         """Pauses, so that the press isn't a quick one, and then clicks the first match."""

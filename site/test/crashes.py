@@ -1,12 +1,42 @@
 #!/usr/bin/env python3
-"""Kills the browser two seconds after a move, and checks that the game reopens where it was."""
+"""Kills the browser two seconds after each kind of change to the save.
+
+The game has to reopen as it was, and show nothing else on the way, not even for a moment.
+"""
 import sys
 import time
 
 import chromium
 
 BUSY = "[data-habit=toil]"
+START_OVER = ["main > header button", "dialog .danger"]
 FIRST_SCREEN = "This is your life. Most of it is admin."
+SKIPPED_BEND = ["pinch"] + ["open_door", {"reply": "own_up"}] * 3 + ["leave_kitchen"]
+NEAR_THE_SEA = [{"choose": "toil"}] * 3 + SKIPPED_BEND * 7
+AT_SEA = NEAR_THE_SEA + ["sail", {"answer": "let_drop"}, "end_call"]
+
+# Each has the moves of a life that an older game saved, if any, and then some buttons to press
+# before each crash, with the heading that they lead to.
+STORIES = [
+    (None, [
+        ([".onward"], "Age 9"),
+        ([BUSY] * 3 + ["#go-round"] + [BUSY] * 7, "Age 19"),
+        (START_OVER, FIRST_SCREEN),
+        ([], FIRST_SCREEN),
+    ]),
+    (NEAR_THE_SEA, [([".lake-choice", "dialog .primary"], "Double Maths")]),
+    (NEAR_THE_SEA, [(START_OVER, FIRST_SCREEN)]),
+    (AT_SEA, [([".primary.onward", "dialog .danger"], "Age 9")]),
+]
+
+WATCHER = """
+window.screens = [];
+new MutationObserver(() => {
+  const screen = [...document.querySelectorAll(".panel, .standing, .promises")]
+    .map(part => part.textContent).join(" | ");
+  if (screen && screen !== screens.at(-1)) screens.push(screen);
+}).observe(document, { subtree: true, childList: true, characterData: true });
+"""
 
 
 def expect(found, wanted):
@@ -14,24 +44,26 @@ def expect(found, wanted):
         sys.exit(f"The game showed {found!r}, and should have shown {wanted!r}.")
 
 
-def crash(browser):
-    time.sleep(2)
+def crash_and_compare(browser):
+    screen = browser.text(".panel, .standing, .promises")
     browser.kill()
     browser.start()
+    browser.before_each_page(WATCHER)
     browser.visit()
-    time.sleep(1)
+    time.sleep(0.5)
+    expect(browser.run("screens"), [screen])
 
 
-with chromium.browser() as browser:
-    browser.visit()
-    for button in [".onward"] + [BUSY] * 3 + ["#go-round"] + [BUSY] * 7:
-        browser.press(button)
-    standing = browser.text(".standing")
-    crash(browser)
-    expect(browser.text("h2"), "Age 19")
-    expect(browser.text(".standing"), standing)
-
-    browser.press("main > header button")
-    browser.press("dialog .danger")
-    crash(browser)
-    expect(browser.text("h2"), FIRST_SCREEN)
+for old_moves, steps in STORIES:
+    with chromium.browser() as browser:
+        if old_moves:
+            browser.store_old_save(old_moves)
+            browser.quit()
+            browser.start()
+        browser.visit()
+        for buttons, heading in steps:
+            for button in buttons:
+                browser.press(button)
+            time.sleep(2)
+            expect(browser.text("h2"), heading)
+            crash_and_compare(browser)
