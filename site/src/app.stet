@@ -24,6 +24,8 @@ claim before game.save(shown, next) {
 claim never uses Storage.set except [game.save]
 
 view Page() {
+  if not game.is_loaded { return }
+
   <main class="light game" on.keydown={ignore_held_enter(event)}>
     <header>
       <h1>"Skip the Dull Parts"</h1>

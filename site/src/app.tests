@@ -118,11 +118,11 @@ test "a life survives a reload, and is only given up if you say so" {
 test "each life gets its own seed" {
   tab = open_tab("/")
   tab.click("Set off")
-  first = tab.stored(:local, "life")
+  first = tab.stored(:unsent, "life")
   tab.click("Start over")
   click_slowly(tab, "Give it up")
   click_slowly(tab, "Set off")
-  expect text_of(tab, "h2") == "Age 9" and tab.stored(:local, "life") != first
+  expect text_of(tab, "h2") == "Age 9" and tab.stored(:unsent, "life") != first
 }
 
 test "two tabs share one life" {
@@ -136,7 +136,7 @@ test "two tabs share one life" {
 
 test "a save that can't be read leads to the first screen" {
   tab = open_tab("/")
-  tab.store(:local, "life", "not a life")
+  tab.store(each(:local, :unsent), "life", "not a life")
   tab.reload()
   tab.click("Set off")
   expect text_of(tab, "h2") == "Age 9"

@@ -10,7 +10,23 @@ import ./questions
 pub data Saved { seed: Seed? = none, has_promises: Bool = false, moves: List<Move> = [] }
 Saved is Json
 
-live saved = storage.slot("life", Saved {})
+// Only `:unsent` outlasts a crash. Earlier builds saved in `:local`, and that life stands in until
+// the first save here.
+live earlier = storage.slot("life", Saved {})
+live saved = storage.slot("life", @earlier.value, area: :unsent)
+
+// What a crash took is put back a moment after the page opens. Until then `saved` may have a life
+// that you gave up, so nothing is shown.
+pub var is_loaded = false
+
+// A browser whose storage never answers can still play.
+const longest_load = 5s
+
+task load {
+  // Stet reads no file until it has put that back, which site/test/crashes.py checks.
+  _ = await race(() => { _ = await Storage.get_file("life") }, () => await sleep(longest_load))
+  @is_loaded = true
+}
 
 pub live seed = @saved.value.seed
 pub live life = replay(@seed else 0, @saved.value.moves, has_promises: @saved.value.has_promises)
@@ -47,6 +63,11 @@ pub fn play(move: Move) {
 // press was meant for a screen that's gone, so it only catches up.
 fn save(take shown: Saved, next: Saved) {
   @saved.change(newest => if newest == shown { newest = copy next })
+
+  // If that failed, an earlier build's life is the only copy, so it's kept unless you've ended it.
+  if @earlier.value.seed is not none and (not @saved.has_failed or @seed != @earlier.value.seed) {
+    @earlier.set(Saved {})
+  }
 }
 
 // Whether saving `next` in place of `shown` would lose a life, its rules or any of its moves.

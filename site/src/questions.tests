@@ -75,19 +75,19 @@ test "however a question is pressed through, the first yes to count is the first
   tab = open_after([])
   tab.set_frame_rate(2)
   for count in 0..4 {
-    tab.store(:local, "life", save)
+    tab.store(:unsent, "life", save)
     wait(500ms)
     press_by(tab, Means.all[count], asker.button)
     for _ in 0..2 * count {
       wait([0ms, 200ms, 300ms, 450ms, 499ms][rng.below(5)])
       press_by(tab, Means.all[rng.below(4)], asker.yes)
-      expect tab.stored(:local, "life") == save and tab.is_visible(asker.yes)
+      expect tab.stored(:unsent, "life") == save and tab.is_visible(asker.yes)
     }
 
     wait(500ms)
-    expect tab.stored(:local, "life") == save
+    expect tab.stored(:unsent, "life") == save
     press_by(tab, Means.all[rng.below(4)], asker.yes)
-    expect tab.stored(:local, "life") != save and not tab.is_visible(asker.yes)
+    expect tab.stored(:unsent, "life") != save and not tab.is_visible(asker.yes)
   }
 }
 
@@ -117,6 +117,6 @@ test "Cancel and Escape close any question at once, even just after a quick yes"
     if is_escape { tab.press("escape") } else { tab.click("Cancel") }
     expect not tab.is_visible(asker.yes)
     wait(500ms)
-    expect tab.stored(:local, "life") == save_of(asker.moves)
+    expect tab.stored(:unsent, "life") == save_of(asker.moves)
   }
 }

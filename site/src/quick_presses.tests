@@ -162,7 +162,7 @@ test "however a life is pressed through, it saves just the moves that the rule a
       }
     }
 
-    expect tab.stored(:local, "life") == save_of(moves)
+    expect tab.stored(:unsent, "life") == save_of(moves)
   }
 
   expect text_of(tab, "h2") == "You can smell the sea."

@@ -154,3 +154,27 @@ test "a life that an older game saved opens as it was, plays on, and once given 
   tab.reload()
   expect tab.is_visible("Set off")
 }
+
+fn open_older_save() -> BrowserTab { open_save(until_23(), start: `{"seed":1,`) }
+
+test "an older game's life is kept while there's no room to save it afresh" {
+  tab = open_older_save()
+  tab.set_storage_full(true)
+  choose(tab, "toil")
+  expect text_of(tab, "h2") == "Age 24"
+  tab.set_storage_full(false)
+  tab.reload()
+  expect text_of(tab, "h2") == "Age 23"
+}
+
+test "two tabs share an older game's life, and it doesn't stand in for a save that can't be read" {
+  first = open_older_save()
+  second = test_tabs.open_tab("/")
+  choose(first, "toil")
+  choose(second, "toil")
+  expect text_of(first, "h2") == "Age 25"
+  second.close()
+  first.store(:unsent, "life", "not a life")
+  first.reload()
+  expect first.is_visible("Set off")
+}

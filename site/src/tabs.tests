@@ -8,7 +8,7 @@ pub fn open_after(moves: [Move], seed: Int = 1, has_promises: Bool = true) -> Br
   tab = open_blank_tab()
   tab.set_frame_rate(10)
   tab.visit("/")
-  tab.store(:local, "life", save_of(moves, seed: seed, has_promises: has_promises))
+  tab.store(:unsent, "life", save_of(moves, seed: seed, has_promises: has_promises))
   tab
 }
 
@@ -17,7 +17,7 @@ pub fn open_on_a_phone(moves: [Move], size: (Int, Int), seed: Int = 1) -> Browse
   tab.set_frame_rate(2)
   tab.add_touch_screen()
   tab.resize(size.0, size.1)
-  tab.store(:local, "life", save_of(moves, seed: seed))
+  tab.store(:unsent, "life", save_of(moves, seed: seed))
   tab.visit("/")
   tab
 }

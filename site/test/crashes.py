@@ -67,3 +67,10 @@ for old_moves, steps in STORIES:
             time.sleep(2)
             expect(browser.text("h2"), heading)
             crash_and_compare(browser)
+
+# The page waits to hear what a crash took, but not for ever.
+with chromium.browser() as browser:
+    browser.before_each_page("indexedDB.open = () => new EventTarget();")
+    browser.visit()
+    browser.press(".onward")
+    expect(browser.text("h2"), "Age 9")

@@ -87,7 +87,7 @@ test "a neck, a question or a verdict arrives in sight, on any phone and however
   tab = open_on_a_phone([], (width, height))
   for (moves, button) in arrivals() {
     for scrolled in [0.0, 450.0, 5000.0] {
-      tab.store(:local, "life", save_of(moves))
+      tab.store(:unsent, "life", save_of(moves))
       before = text_of(tab, ".panel h2")
       tab.focus(button)
       scroll_to(tab, scrolled)
@@ -116,7 +116,7 @@ test "a tab that catches up from one neck, question or verdict to another has th
   tab = open_on_a_phone(moves_until(early, :toil, []) + approach, (640, 280))
   scroll_to(tab, 5000.0)
   expect not is_in_sight(tab, ".panel h2", 280)
-  tab.store(:local, "life", save_of(moves_until(late, :toil, []) + approach))
+  tab.store(:unsent, "life", save_of(moves_until(late, :toil, []) + approach))
   expect is_in_sight(tab, ".panel h2, #due", 280)
 }
 

@@ -43,7 +43,7 @@ test "the list has a year's keepsake only if you found it, and no other year's f
   var lists = List<Text>()
   for spot in Spot.all.filter(it => it != :left_photo) {
     start = moves_until(12, :toil, []) + [:pinch, :look(spot)]
-    tab.store(:local, "life", save_of(moves_until(20, :toil, [], start: start)))
+    tab.store(:unsent, "life", save_of(moves_until(20, :toil, [], start: start)))
     lists.push(list_of(tab))
   }
 
@@ -98,7 +98,7 @@ test "a call settles whether your story was true, and the card still says so at 
   tab.click(by_boat)
   expect text_of(tab, "h2, .reminder") == "You keep your promise. | {reminder}"
   kept = called + [:answer(:offer(:toil))]
-  tab.store(:local, "life", save_of(moves_until(75, :toil, [], start: kept) + sail_away))
+  tab.store(:unsent, "life", save_of(moves_until(75, :toil, [], start: kept) + sail_away))
   expect text_of(tab, ".eyebrow, .reminder") == "The sea | {reminder}"
 }
 
@@ -256,7 +256,7 @@ test "all seven calls fit 1280 by 800, with the fullest card or after living eve
   for promise in Promise.all {
     // Living every year leaves too little spark for any call but the first, which adds a warning.
     for (save, lines) in [(with_fullest_card(promise), 3), (save_of(until_call(promise)), 1)] {
-      tab.store(:local, "life", save)
+      tab.store(:unsent, "life", save)
       expect text_of(tab, "{due_card} header small").ends_with("due at {promise.due_at}")
       expect tab.count(css("{due_card} p")) == lines
       expect_call_in_sight(tab)

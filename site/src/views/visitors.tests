@@ -145,7 +145,7 @@ test "each kitchen names just the habits that its lake turns out to hold" {
     for i, bend in Bend.all {
       ending = replay(Seed(seed), start + skipping(Bend.all.size) + [:visit_lake(bend)])
       lake = ending.diary().filter(year => year.is_skipped)
-      tab.store(:local, "life", save_of(start + skipping(i) + [:pinch], seed: seed))
+      tab.store(:unsent, "life", save_of(start + skipping(i) + [:pinch], seed: seed))
       said = text_of(tab, ".prompt")
       expect Habit.all.filter(habit => said.contains(habit.label.lower_ascii()))
         == Habit.all.filter(habit => lake.any(year => year.habit == habit))
@@ -188,7 +188,7 @@ test "of all the questions in a life, just the seven about promises have that wa
   var warned = List<Text>()
   for i, move in moves {
     if move != :open_door { continue }
-    tab.store(:local, "life", save_of(moves[..i + 1]))
+    tab.store(:unsent, "life", save_of(moves[..i + 1]))
     if tab.is_visible(warning) { warned.push(text_of(tab, ".eyebrow")) }
   }
 

@@ -27,7 +27,7 @@ test "after any choice the keyboard is on an open one, and on the same one if th
   for second in Habit.all {
     for pressed in Habit.all {
       moves = moves_until(28, usual, []) + [:choose(second), :choose(second)] + drop_call
-      tab.store(:local, "life", save_of(moves))
+      tab.store(:unsent, "life", save_of(moves))
       choice = css("[data-habit={pressed.name}]")
       pause()
       tab.press_in(choice, "enter")
