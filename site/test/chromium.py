@@ -13,6 +13,17 @@ import tempfile
 import threading
 import time
 
+BUSY = "[data-habit=toil]"
+CHILDHOOD = [{"choose": "toil"}] * 3
+SKIPPED_BEND = ["pinch"] + ["open_door", {"reply": "own_up"}] * 3 + ["leave_kitchen"]
+NEAR_THE_SEA = CHILDHOOD + SKIPPED_BEND * 7
+AT_SEA = NEAR_THE_SEA + ["sail", {"answer": "let_drop"}, "end_call"]
+
+
+def expect(found, wanted):
+    if found != wanted:
+        sys.exit(f"The game showed {found!r}, and should have shown {wanted!r}.")
+
 
 class Site(http.server.SimpleHTTPRequestHandler):
     def log_message(self, *_):

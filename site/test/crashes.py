@@ -3,17 +3,13 @@
 
 The game has to reopen as it was, and show nothing else on the way, not even for a moment.
 """
-import sys
 import time
 
 import chromium
+from chromium import AT_SEA, BUSY, NEAR_THE_SEA, expect
 
-BUSY = "[data-habit=toil]"
 START_OVER = ["main > header button", "dialog .danger"]
 FIRST_SCREEN = "This is your life. Most of it is admin."
-SKIPPED_BEND = ["pinch"] + ["open_door", {"reply": "own_up"}] * 3 + ["leave_kitchen"]
-NEAR_THE_SEA = [{"choose": "toil"}] * 3 + SKIPPED_BEND * 7
-AT_SEA = NEAR_THE_SEA + ["sail", {"answer": "let_drop"}, "end_call"]
 
 # Each has the moves of a life that an older game saved, if any, and then some buttons to press
 # before each crash, with the heading that they lead to.
@@ -37,11 +33,6 @@ new MutationObserver(() => {
   if (screen && screen !== screens.at(-1)) screens.push(screen);
 }).observe(document, { subtree: true, childList: true, characterData: true });
 """
-
-
-def expect(found, wanted):
-    if found != wanted:
-        sys.exit(f"The game showed {found!r}, and should have shown {wanted!r}.")
 
 
 def crash_and_compare(browser):
