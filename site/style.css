@@ -529,6 +529,10 @@ h1 {
   .game:has(#call) .standing { order: 1 }
 }
 
+/* This has to win over every rule that animates, however specific that is. */
 @media (prefers-reduced-motion: reduce) {
-  .game * { animation: none; transition: none }
+  *,
+  ::before,
+  ::after,
+  ::backdrop { animation: none !important; transition: none !important }
 }
