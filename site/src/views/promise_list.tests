@@ -263,3 +263,31 @@ test "all seven calls fit 1280 by 800, with the fullest card or after living eve
     }
   }
 }
+
+// The card that's due, the warning, both choices and the neck on the map are all in the window.
+fn expect_neck_in_sight(tab: BrowserTab) {
+  boxes = tab.bounding_boxes(css("{due_card}, #due, .choice, .neck"))
+  expect boxes.size == 5
+  for box in boxes {
+    expect 0.0 <= box.x and box.x + box.width <= 1280.0
+    expect 0.0 <= box.y and box.y + box.height <= 800.0
+    expect boxes.count(other => other.overlaps(box)) == 1
+  }
+}
+
+test "at 1280 by 800, a neck has the reminder in sight, and can still be held" {
+  tab = on_a_laptop(moves_until(12, :toil, []) + [:pinch, :look(:left_photo), :look(:tin)])
+  click_slowly(tab, css("#onward"))
+  click_slowly(tab, "“A trip to the mountains, by tandem.”")
+  for button in ["#onward", ".own-up", "#onward", ".own-up", "#onward"] {
+    click_slowly(tab, css(button))
+  }
+
+  expect text_of(tab, "h2, {due_card} p")
+    == "The Bottom Rung | {caption} | Keepsake: A library book, years overdue: Keels and Caulking for Beginners. | {told_false} {believed}"
+  expect_neck_in_sight(tab)
+  tab.hover(css(".neck"))
+  tab.pointer_down()
+  wait(1s)
+  expect text_of(tab, "#ledger") == "12 lived + 15 skipped = age 27"
+}
