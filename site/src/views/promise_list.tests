@@ -1,5 +1,5 @@
 import test_tabs { BrowserTab, css, wait }
-import ../bends
+import ../bends { Bend }
 import ../dice { Seed }
 import ../habits { Habit }
 import ../kitchen { Spot }
@@ -235,12 +235,19 @@ fn until_call(promise: Promise, start: List<Move> = []) -> List<Move> {
   if promise.is_last() { moves + [:sail] } else { moves }
 }
 
-// A save in which the card that's due has both of its clues, and a story that was believed.
-fn with_fullest_card(promise: Promise) -> Text {
+// A save in which the card that's due has both of its clues, and a story that was believed. It
+// stops at the call, or else at `neck`.
+fn with_fullest_card(promise: Promise, neck: Bend? = none) -> Text {
   bend = bends.holding(promise.made_at) else panic("it was made in a bend")
   looks = Spot.all.filter(spot => spot.slot < 3).map(spot => Move.look(spot))
   stories = [1, 2, 3].flat_map(_ => [Move.open_door, Move.reply(:bluff(:bristle))])
-  moves = until_call(promise, start: moves_until(bend.from, :toil, []) + [:pinch] + looks + stories)
+  start = moves_until(bend.from, :toil, []) + [:pinch] + looks + stories
+  moves = if neck is some(ahead) {
+    moves_until(ahead.from, :toil, [], start: start)
+  } else {
+    until_call(promise, start: start)
+  }
+
   for seed in 0..100 {
     if replay(Seed(seed), moves).promise_list().any(it => it.hints.size == 2) {
       return save_of(moves, seed: seed)
@@ -290,4 +297,27 @@ test "at 1280 by 800, a neck has the reminder in sight, and can still be held" {
   tab.pointer_down()
   wait(1s)
   expect text_of(tab, "#ledger") == "12 lived + 15 skipped = age 27"
+}
+
+test "all six necks with a promise fit 1280 by 800, whatever its card has and however far you had scrolled" {
+  set_time_limit(120s)
+  neck = each(Bend.all[1..])
+  promise = promises.due_in(neck) else panic("every bend but the first has one")
+  tab = on_a_laptop([])
+  for (save, lines) in [
+    (with_fullest_card(promise, neck: neck), 3),
+    (save_of(moves_until(neck.from, :toil, [])), 1),
+  ] {
+    for scrolled in [0.0, 100.0, 1000.0] {
+      tab.store(:unsent, "life", save_of(moves_until(neck.from - 1, :toil, [])))
+      tab.scroll_by(css("main"), 0.0, scrolled)
+      tab.store(:unsent, "life", save)
+      expect text_of(tab, "{due_card} header small").ends_with("due at {promise.due_at}")
+      expect tab.count(css("{due_card} p")) == lines
+      expect_neck_in_sight(tab)
+
+      // A narrower map would lose its names, and its “Hold to pinch”.
+      expect tab.bounding_box(css("#river")).width >= 560.0
+    }
+  }
 }
