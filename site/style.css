@@ -499,12 +499,18 @@ h1 {
 .promises [data-status="open"] b { color: #7a3d8f }
 .promises [data-status="kept"] b { color: #2f6f38 }
 
-/* During a call, the map makes room for the list beside the answers. views/call.stet has this width too. */
+/* During a call, or at a neck that warns of one, the map makes room for the list beside the choices.
+   views/sight.stet has this width too. */
 @media (min-width: 66rem) {
   .game:has(#call) { grid-template-columns: minmax(0, 1fr) 18rem 25rem }
-  .game:has(#call) .panel { grid-column: 3; align-self: start }
-  .game:has(#call) .promises { grid-column: 2; grid-row: 2 / span 2 }
-  .game:has(#call) .promises h3 small { display: block }
+  .game:has(#call, #due) .panel { grid-column: 3; align-self: start }
+  .game:has(#call, #due) .promises { grid-column: 2; grid-row: 2 / span 2 }
+  .game:has(#call, #due) .promises h3 small { display: block }
+
+  /* At a neck the list is narrower, so that in a window of 1280 the map keeps its words. */
+  .game:has(#due) { grid-template-columns: minmax(0, 1fr) 14rem 25rem }
+  .game:has(#due) .promises header { flex-wrap: wrap; row-gap: 0 }
+  .game:has(#due) .promises header small { order: 1; width: 100% }
 }
 
 @media (max-width: 58rem) {

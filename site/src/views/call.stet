@@ -9,11 +9,11 @@ import ./year { LastYear }
 
 pub view CallPanel(promise: Promise) {
   if not promise.is_last() { <LastYear/> }
-  <hgroup id="heading">
+  <hgroup id="heading" on.mount={sight.show_card_and_heading("call")}>
     <p class="eyebrow">"Age {promise.due_at} · what you promised at {promise.made_at}"</p>
     <h2>"{game.cast.name(promise.person)} calls"</h2>
   </hgroup>
-  <p class="prompt" id="call" tabindex="-1" autofocus on.mount={bring_card_into_sight()}>
+  <p class="prompt" id="call" tabindex="-1" autofocus>
     {game.cast.fill_in(calls.about(promise).prompt)}
   </p>
   <p class="note" id="stakes">
@@ -38,18 +38,11 @@ pub view CallPanel(promise: Promise) {
   </div>
 }
 
-// In a wide window, style.css moves the list up from the foot of the page, where you may have been
-// reading it.
-fn bring_card_into_sight() {
-  if Window.matches_media("(min-width: 66rem)") { Window.scroll("html", 0, 0) }
-  sight.show_heading("call")
-}
-
 pub view VerdictPanel(call: Call) {
   live name = game.cast.name(call.promise.person)
 
   <div class="reaction" id="verdict" data-verdict={call.status().name} role="status">
-    <h2 id="heading" on.mount={sight.show_heading("verdict")}>{headline(call)}</h2>
+    <h2 id="heading" on.mount={sight.show_heading(down_to: "verdict")}>{headline(call)}</h2>
     if call.answer is :offer(habit) and habit != call.truth {
       <p class="said">{quoted(call.promise.made_at, habit)}</p>
     }

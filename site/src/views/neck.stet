@@ -11,16 +11,21 @@ import ./year { LastYear }
 
 pub view NeckPanel(bend: Bend) {
   live dull = script.dull_years_in(bend)
+  live due = game.life.promise_due_in(bend)
+
+  fn bring_into_sight() {
+    if @due is none { sight.show_heading() } else { sight.show_card_and_heading("due") }
+  }
 
   <LastYear/>
-  <hgroup id="heading" on.mount={sight.show_heading("due")}>
+  <hgroup id="heading" on.mount={bring_into_sight()}>
     <p class="eyebrow">"A bend ahead · {bend.ages()}"</p>
     <h2>{bend.title}</h2>
   </hgroup>
   <p class="prompt">
     "{bend.length()} years: {@dull} dull ones, and {bend.length() - @dull} that people will remember."
   </p>
-  if game.life.promise_due_in(bend) is some(promise) {
+  if @due is some(promise) {
     name = game.cast.name(promise.person)
 
     <p class="overdue" id="due">

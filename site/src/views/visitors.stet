@@ -61,7 +61,7 @@ view Arrival(kitchen: Kitchen, bend: Bend) {
 view Asking(question: Question) {
   live mystery = script.mystery_at(question.age)
 
-  <hgroup id="heading" on.mount={sight.show_heading("question")}>
+  <hgroup id="heading" on.mount={sight.show_heading(down_to: "question")}>
     <p class="eyebrow">"{@mystery.topic.label} · aged {question.age}"</p>
     <h2>"{game.cast.name(question.asker)} asks"</h2>
   </hgroup>
@@ -94,7 +94,7 @@ view Reaction(exchange: Exchange) {
   live name = game.cast.name(exchange.asker)
 
   <div class="reaction" id="verdict" data-verdict={exchange.verdict.name} role="status">
-    <h2 id="heading" on.mount={sight.show_heading("verdict")}>{headline(exchange, @name)}</h2>
+    <h2 id="heading" on.mount={sight.show_heading(down_to: "verdict")}>{headline(exchange, @name)}</h2>
     <p class="said">
       if exchange.reply is :bluff(habit) {
         {quoted(exchange.age, habit)}
