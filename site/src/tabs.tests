@@ -17,8 +17,8 @@ pub fn open_on_a_phone(moves: [Move], size: (Int, Int), seed: Int = 1) -> Browse
   tab.set_frame_rate(2)
   tab.add_touch_screen()
   tab.resize(size.0, size.1)
-  tab.store(:unsent, "life", save_of(moves, seed: seed))
   tab.visit("/")
+  tab.store(:unsent, "life", save_of(moves, seed: seed))
   tab
 }
 
