@@ -7,8 +7,8 @@ pub fn show_heading(down_to: Str = "heading") {
   Window.scroll_into_view("heading")
 }
 
-// In a wide window, style.css moves the list of promises up from the foot of the page, where you may
-// have been reading it.
+// In a wide window, style.css moves the list of promises up from the foot of the page, where you
+// may have been reading it.
 pub fn show_card_and_heading(down_to: Str) {
   if Window.matches_media("(min-width: 66rem)") { Window.scroll("html", 0, 0) }
   show_heading(down_to: down_to)

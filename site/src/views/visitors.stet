@@ -94,7 +94,9 @@ view Reaction(exchange: Exchange) {
   live name = game.cast.name(exchange.asker)
 
   <div class="reaction" id="verdict" data-verdict={exchange.verdict.name} role="status">
-    <h2 id="heading" on.mount={sight.show_heading(down_to: "verdict")}>{headline(exchange, @name)}</h2>
+    <h2 id="heading" on.mount={sight.show_heading(down_to: "verdict")}>
+      {headline(exchange, @name)}
+    </h2>
     <p class="said">
       if exchange.reply is :bluff(habit) {
         {quoted(exchange.age, habit)}
