@@ -3,7 +3,9 @@ import ./bends { Bend }
 import ./habits { Habit }
 import ./life { Move }
 import ./lives { drop_call, moves_until, sail_away }
-import ./tabs { choose, click_slowly, let_drop, open_after, pause, text_of }
+import ./tabs {
+  Place, choose, click_slowly, let_drop, open_after, pause, store_save, stored_save, text_of,
+}
 
 with test_tabs
 
@@ -118,11 +120,11 @@ test "a life survives a reload, and is only given up if you say so" {
 test "each life gets its own seed" {
   tab = open_tab("/")
   tab.click("Set off")
-  first = tab.stored(:unsent, "life")
+  first = stored_save(tab)
   tab.click("Start over")
   click_slowly(tab, "Give it up")
   click_slowly(tab, "Set off")
-  expect text_of(tab, "h2") == "Age 9" and tab.stored(:unsent, "life") != first
+  expect text_of(tab, "h2") == "Age 9" and stored_save(tab) != first
 }
 
 test "two tabs share one life" {
@@ -136,7 +138,7 @@ test "two tabs share one life" {
 
 test "a save that can't be read leads to the first screen" {
   tab = open_tab("/")
-  tab.store(each(:local, :unsent), "life", "not a life")
+  store_save(tab, "not a life", place: each(Place.all))
   tab.reload()
   tab.click("Set off")
   expect text_of(tab, "h2") == "Age 9"

@@ -3,31 +3,31 @@
 import test_tabs { css, open_tab }
 import ./life { Move }
 import ./lives { moves_until, sail_away }
-import ./tabs { choose, click_slowly, open_after, save_of, text_of }
+import ./tabs { choose, click_slowly, open_after, save_of, store_save, stored_save, text_of }
 
 with test_tabs
 
 test "a choice in a tab that has fallen behind isn't made for a later year" {
   tab = open_after(moves_until(13, :toil, []))
-  tab.store(:unsent, "life", save_of(moves_until(25, :toil, [])), is_heard: false)
+  store_save(tab, save_of(moves_until(25, :toil, [])), is_heard: false)
   choose(tab, "roam")
   expect text_of(tab, "h2") == "Age 25"
 }
 
 test "setting off in a tab that has fallen behind doesn't erase a life" {
   tab = open_tab("/")
-  tab.store(:unsent, "life", save_of(moves_until(61, :toil, [])), is_heard: false)
+  store_save(tab, save_of(moves_until(61, :toil, [])), is_heard: false)
   tab.click("Set off")
   expect text_of(tab, "h2") == "Age 61"
 }
 
 test "living again in a tab that has fallen behind doesn't erase a life, and the tab catches up" {
   tab = open_after(moves_until(75, :toil, []) + sail_away)
-  tab.store(:unsent, "life", save_of(moves_until(61, :roam, [])), is_heard: false)
+  store_save(tab, save_of(moves_until(61, :roam, [])), is_heard: false)
   tab.click("Live again")
   click_slowly(tab, "Begin a new life")
   expect text_of(tab, "h2") == "Age 61"
-  expect tab.stored(:unsent, "life") == save_of(moves_until(61, :roam, []))
+  expect stored_save(tab) == save_of(moves_until(61, :roam, []))
 }
 
 test "giving up one life doesn't erase the next, which another tab has begun" {
@@ -91,9 +91,9 @@ test "a press that was meant for an earlier screen saves nothing, and the tab ca
   press = each(presses())
   tab = open_after(press.shown)
   newest = save_of(press.later)
-  tab.store(:unsent, "life", newest, is_heard: false)
+  store_save(tab, newest, is_heard: false)
   tab.click(press.control)
-  expect tab.stored(:unsent, "life") == newest
+  expect stored_save(tab) == newest
   expect text_of(tab, "#ledger strong") == "age {replay(1, press.later).age()}"
   caught_up = text_of(tab, ".panel, .standing")
   tab.reload()
@@ -114,7 +114,7 @@ test "an answer to a question saves nothing if the life has changed since it was
   tab = open_after(moves)
   tab.click(control)
   newest = save_of(moves, seed: 2)
-  tab.store(:unsent, "life", newest, is_heard: each(false, true))
+  store_save(tab, newest, is_heard: each(false, true))
   click_slowly(tab, answer)
-  expect tab.stored(:unsent, "life") == newest
+  expect stored_save(tab) == newest
 }

@@ -4,7 +4,7 @@ import test_tabs { BrowserTab, css, wait }
 import ./bends { Bend }
 import ./life { Move }
 import ./lives { moves_until, sail_away }
-import ./tabs { Means, open_after, open_on_a_phone, press_by, save_of, text_of }
+import ./tabs { Means, open_after, press_by, save_of, store_save, stored_save, text_of }
 
 with test_tabs
 
@@ -18,7 +18,7 @@ fn tap_at(tab: BrowserTab, x: F64, y: F64) {
 
 // At sea, scrolled so that the yes will come up where “Live again” is. Returns the height of both.
 fn at_sea_on_a_phone() -> (BrowserTab, F64) {
-  tab = open_on_a_phone(moves_until(75, :toil, []) + sail_away, (390, 844))
+  tab = open_after(moves_until(75, :toil, []) + sail_away, device: :phone(390, 844))
   tab.scroll_by(css("main"), 0.0, tab.bounding_box("Live again").y - 470.0)
   wait(1s)
   button = tab.bounding_box("Live again")
@@ -75,19 +75,19 @@ test "however a question is pressed through, the first yes to count is the first
   tab = open_after([])
   tab.set_frame_rate(2)
   for count in 0..4 {
-    tab.store(:unsent, "life", save)
+    store_save(tab, save)
     wait(500ms)
     press_by(tab, Means.all[count], asker.button)
     for _ in 0..2 * count {
       wait([0ms, 200ms, 300ms, 450ms, 499ms][rng.below(5)])
       press_by(tab, Means.all[rng.below(4)], asker.yes)
-      expect tab.stored(:unsent, "life") == save and tab.is_visible(asker.yes)
+      expect stored_save(tab) == save and tab.is_visible(asker.yes)
     }
 
     wait(500ms)
-    expect tab.stored(:unsent, "life") == save
+    expect stored_save(tab) == save
     press_by(tab, Means.all[rng.below(4)], asker.yes)
-    expect tab.stored(:unsent, "life") != save and not tab.is_visible(asker.yes)
+    expect stored_save(tab) != save and not tab.is_visible(asker.yes)
   }
 }
 
@@ -117,6 +117,6 @@ test "Cancel and Escape close any question at once, even just after a quick yes"
     if is_escape { tab.press("escape") } else { tab.click("Cancel") }
     expect not tab.is_visible(asker.yes)
     wait(500ms)
-    expect tab.stored(:unsent, "life") == save_of(asker.moves)
+    expect stored_save(tab) == save_of(asker.moves)
   }
 }

@@ -5,7 +5,7 @@ import ./habits { Habit }
 import ./life { Life, Move, replay }
 import ./lives { moves_until, sail_away }
 import ./story/script
-import ./tabs { Means, click_slowly, open_after, press_by, save_of, text_of }
+import ./tabs { Means, click_slowly, open_after, press_by, save_of, stored_save, text_of }
 
 with test_tabs
 
@@ -162,7 +162,7 @@ test "however a life is pressed through, it saves just the moves that the rule a
       }
     }
 
-    expect tab.stored(:unsent, "life") == save_of(moves)
+    expect stored_save(tab) == save_of(moves)
   }
 
   expect text_of(tab, "h2") == "You can smell the sea."

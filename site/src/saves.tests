@@ -1,18 +1,14 @@
 // A save is only a seed and some moves, so a change to the dice or the rules changes the lives that
 // people have saved. These saves are written out, and what they held was recorded from the page.
-import test_tabs { BrowserTab, css, open_blank_tab }
+import test_tabs { BrowserTab, css }
 import ./lives { moves_until }
-import ./tabs { choose, click_slowly, save_of, text_of }
+import ./tabs { choose, click_slowly, open_save, save_of, store_save, text_of }
 
 with test_tabs
 
-fn open_save(moves: [Text], start: Str = `{"seed":20270109,`) -> BrowserTab {
-  tab = open_blank_tab()
-  tab.set_frame_rate(10)
-  tab.visit("/")
-  tab.store(:local, "life", "{start}" + `"moves":[` + moves.join(",") + "]}")
-  tab.reload()
-  tab
+// These were recorded while saves were kept in the former place.
+fn open_recorded(moves: [Text], start: Str = `{"seed":20270109,`) -> BrowserTab {
+  open_save("{start}" + `"moves":[` + moves.join(",") + "]}", place: :former)
 }
 
 // Three habits tie, so the autopilot has a real choice each year.
@@ -28,7 +24,7 @@ const replies: Text = `"open_door",{"reply":{"bluff":"toil"}},"open_door",{"repl
 fn to_the_sea() -> List<Text> { [childhood] + List.filled(7, "{searches},{replies}") }
 
 test "a saved kitchen has the same people, finds and answers as when it was saved" {
-  tab = open_save([childhood, searches, `"open_door"`])
+  tab = open_recorded([childhood, searches, `"open_door"`])
   expect tab.texts(css(".hints .photo small")) == [
     "Aged 14, with Wren and Otto. On the back:",
     "Aged 16, with Pike. On the back:",
@@ -58,7 +54,7 @@ test "a saved kitchen has the same people, finds and answers as when it was save
 }
 
 test "a saved life has the same lake and the same ending as when it was saved" {
-  tab = open_save(to_the_sea() + [`{"visit_lake":"commute"}`])
+  tab = open_recorded(to_the_sea() + [`{"visit_lake":"commute"}`])
   expect tab.texts(css(".diary .habit-tag")) == [
     "Digging in", "Slipping away", "Digging in", "Slipping away", "Slipping away", "Digging in",
     "Keeping busy", "Keeping busy", "Keeping busy", "Slipping away", "Slipping away",
@@ -80,7 +76,7 @@ test "a saved life has the same lake and the same ending as when it was saved" {
 // A save that was written by hand, or by an earlier version of the page, can hold such moves.
 test "moves that weren't allowed make no difference to a saved life" {
   lake = `{"visit_lake":"commute"}`
-  clean = open_save(to_the_sea() + [lake])
+  clean = open_recorded(to_the_sea() + [lake])
   expected = text_of(clean, ".panel, .standing")
   clean.close()
 
@@ -88,7 +84,7 @@ test "moves that weren't allowed make no difference to a saved life" {
     + `"leave_kitchen",{"visit_lake":"school"},"sail"`
   at_neck: Text = `{"choose":"please"},"open_door","leave_kitchen",{"visit_lake":"school"},"sail"`
   bends = List.filled(7, "{at_neck},{searches},{in_kitchen},{replies}")
-  tab = open_save([childhood] + bends + [lake, `{"visit_lake":"school"}`, `"pinch"`])
+  tab = open_recorded([childhood] + bends + [lake, `{"visit_lake":"school"}`, `"pinch"`])
   expect text_of(tab, ".panel h2") == "The Long Commute"
   expect text_of(tab, ".panel, .standing") == expected
 }
@@ -101,7 +97,7 @@ fn until_23() -> List<Text> {
 
 test "a life that was saved before there were calls goes on without them, and the next has them" {
   set_time_limit(120s)
-  tab = open_save(until_23(), start: `{"seed":1,`)
+  tab = open_recorded(until_23(), start: `{"seed":1,`)
   choose(tab, "toil")
   tab.reload()
   choose(tab, "toil")
@@ -123,7 +119,7 @@ test "a saved answer to a call comes to the same as when it was saved" {
   kept: Text = `{"answer":{"offer":"toil"}},"end_call"`
   dropped: Text = `{"answer":"let_drop"},"end_call"`
   moves = until_23() + busy_years(1) + [kept] + busy_years(3) + [`"go_round"`] + busy_years(3)
-  tab = open_save(moves + [dropped], start: `{"seed":1,"has_promises":true,`)
+  tab = open_recorded(moves + [dropped], start: `{"seed":1,"has_promises":true,`)
   expect text_of(tab, "h2, #spark, .people .hearts")
     == "Age 30 | Spark: 0 of 12 | ♥♥♥♥♥ | ♥♥♥♡♡ | ♥♥♥♡♡ | ♥♥♡♡♡"
 }
@@ -137,10 +133,8 @@ test "a life that an older game saved opens as it was, plays on, and once given 
 
   plays_on = each(true, false)
   moves = moves_until(40, :toil, [:baby], has_promises: has_promises)
-  tab = open_blank_tab()
+  tab = open_save(save_of(moves, has_promises: has_promises), place: :former)
   tab.set_frame_rate(2)
-  tab.store(:local, "life", save_of(moves, has_promises: has_promises))
-  tab.visit("/")
   expect text_of(tab, "h2, #spark, .people .hearts, .promises b")
     == "Age 40 | Spark: 9 of 12 | {standing}"
   if plays_on {
@@ -155,7 +149,7 @@ test "a life that an older game saved opens as it was, plays on, and once given 
   expect tab.is_visible("Set off")
 }
 
-fn open_older_save() -> BrowserTab { open_save(until_23(), start: `{"seed":1,`) }
+fn open_older_save() -> BrowserTab { open_recorded(until_23(), start: `{"seed":1,`) }
 
 test "an older game's life is kept while there's no room to save it afresh" {
   tab = open_older_save()
@@ -174,7 +168,7 @@ test "two tabs share an older game's life, and it doesn't stand in for a save th
   choose(second, "toil")
   expect text_of(first, "h2") == "Age 25"
   second.close()
-  first.store(:unsent, "life", "not a life")
+  store_save(first, "not a life")
   first.reload()
   expect first.is_visible("Set off")
 }

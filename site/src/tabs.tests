@@ -1,25 +1,59 @@
-// Opens the page partway through a life.
+// What the page tests share: opening a saved life, pressing buttons and reading the screen.
 import json
-import test_tabs { BrowserTab, css, open_blank_tab, wait }
+import test_tabs { BrowserTab, TabStorageArea, css, open_blank_tab, wait }
 import ./draw/curve { Point }
 import ./life { Move }
 
-pub fn open_after(moves: [Move], seed: Int = 1, has_promises: Bool = true) -> BrowserTab {
+// Where a save is kept. The game writes to the current place, and still reads the former one.
+pub type Place = current | former
+
+const save_key = "life"
+
+fn area_of(place: Place) -> TabStorageArea {
+  if place == :current { :unsent } else { :local }
+}
+
+// The page takes this for another tab's save, unless it isn't heard.
+pub fn store_save(tab: BrowserTab, save: Str, place: Place = :current, is_heard: Bool = true) {
+  tab.store(area_of(place), save_key, save, is_heard: is_heard)
+}
+
+pub fn stored_save(tab: BrowserTab) -> Text? { tab.stored(area_of(:current), save_key) }
+
+// A laptop is 1280 by 800, and asks for less motion, so that it can be measured at once.
+pub type Device = plain | laptop | phone(width: Int, height: Int)
+
+pub fn open_save(save: Str, place: Place = :current, device: Device = :plain) -> BrowserTab {
   tab = open_blank_tab()
-  tab.set_frame_rate(10)
+  tab.set_frame_rate(if device is :phone(_, _) { 2 } else { 10 })
+  match device {
+    :plain => {}
+    :laptop => {
+      tab.set_reduced_motion(true)
+      tab.resize(1280, 800)
+    }
+    :phone(width, height) => {
+      tab.add_touch_screen()
+      tab.resize(width, height)
+    }
+  }
+
   tab.visit("/")
-  tab.store(:unsent, "life", save_of(moves, seed: seed, has_promises: has_promises))
+  store_save(tab, save, place: place)
+
+  // A save in the former place was there before the page opened.
+  if place == :former { tab.reload() }
   tab
 }
 
-pub fn open_on_a_phone(moves: [Move], size: (Int, Int), seed: Int = 1) -> BrowserTab {
-  tab = open_blank_tab()
-  tab.set_frame_rate(2)
-  tab.add_touch_screen()
-  tab.resize(size.0, size.1)
-  tab.visit("/")
-  tab.store(:unsent, "life", save_of(moves, seed: seed))
-  tab
+// Opens the life that `moves` lead to.
+pub fn open_after(
+  moves: [Move],
+  seed: Int = 1,
+  has_promises: Bool = true,
+  device: Device = :plain,
+) -> BrowserTab {
+  open_save(save_of(moves, seed: seed, has_promises: has_promises), device: device)
 }
 
 // Without promises, this is a save as the page wrote it before there were calls.

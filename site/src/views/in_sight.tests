@@ -4,7 +4,7 @@ import ../bends { Bend }
 import ../kitchen { Spot }
 import ../life { Move }
 import ../lives { moves_until, telling_otto }
-import ../tabs { open_on_a_phone, pause, save_of, text_of }
+import ../tabs { open_after, pause, save_of, store_save, text_of }
 
 with test_tabs
 
@@ -32,7 +32,7 @@ fn pinch_and_search(tab: BrowserTab, height: Int) {
 test "on a phone, the neck after a searched kitchen has its name and its warning in sight" {
   set_time_limit(240s)
   (width, height) = each((390, 664), (375, 635))
-  tab = open_on_a_phone(moves_until(12, :toil, []), (width, height))
+  tab = open_after(moves_until(12, :toil, []), device: :phone(width, height))
   for bend in Bend.all[1..] {
     pinch_and_search(tab, height)
     for _ in 0..3 {
@@ -48,7 +48,7 @@ test "on a phone, the neck after a searched kitchen has its name and its warning
 
 test "on a phone, a visitor's verdict and the next question have their headings in sight" {
   set_time_limit(120s)
-  tab = open_on_a_phone(moves_until(12, :toil, []), (390, 664), seed: 2)
+  tab = open_after(moves_until(12, :toil, []), seed: 2, device: :phone(390, 664))
   pinch_and_search(tab, 664)
   reach_and_tap(tab, css("#onward"), 664)
   reach_and_tap(tab, "“A trip to the mountains, by tandem.”", 664)
@@ -84,10 +84,10 @@ fn arrivals() -> List<(List<Move>, Text)> {
 test "a neck, a question or a verdict arrives in sight, on any phone and however far you had scrolled" {
   set_time_limit(240s)
   (width, height) = each(screens)
-  tab = open_on_a_phone([], (width, height))
+  tab = open_after([], device: :phone(width, height))
   for (moves, button) in arrivals() {
     for scrolled in [0.0, 450.0, 5000.0] {
-      tab.store(:unsent, "life", save_of(moves))
+      store_save(tab, save_of(moves))
       before = text_of(tab, ".panel h2")
       tab.focus(button)
       scroll_to(tab, scrolled)
@@ -113,16 +113,19 @@ test "a tab that catches up from one neck, question or verdict to another has th
     (24, 68, [Move.answer(:let_drop)].list()),
   )
 
-  tab = open_on_a_phone(moves_until(early, :toil, []) + approach, (640, 280))
+  tab = open_after(moves_until(early, :toil, []) + approach, device: :phone(640, 280))
   scroll_to(tab, 5000.0)
   expect not is_in_sight(tab, ".panel h2", 280)
-  tab.store(:unsent, "life", save_of(moves_until(late, :toil, []) + approach))
+  store_save(tab, save_of(moves_until(late, :toil, []) + approach))
   expect is_in_sight(tab, ".panel h2, #due", 280)
 }
 
 test "searching with a visitor at the door doesn't move the page" {
   reply = each(List<Move>(), [Move.reply(:own_up)].list())
-  tab = open_on_a_phone(moves_until(12, :toil, []) + [:pinch, :open_door] + reply, (390, 400))
+  tab = open_after(
+    moves_until(12, :toil, []) + [:pinch, :open_door] + reply,
+    device: :phone(390, 400),
+  )
   scroll_to(tab, 0.0)
   for spot in [Spot.left_photo, :tin, :drawer] { tab.tap(spot.label) }
   expect tab.count(css(".hints li")) == 3 and not is_in_sight(tab, ".panel h2", 400)
@@ -130,7 +133,7 @@ test "searching with a visitor at the door doesn't move the page" {
 }
 
 test "a run of years leaves the choices where they are, even with the age out of sight" {
-  tab = open_on_a_phone(moves_until(36, :toil, [:baby]), (640, 280))
+  tab = open_after(moves_until(36, :toil, [:baby]), device: :phone(640, 280))
   scroll_to(tab, tab.bounding_box(css(".choices")).y - tab.bounding_box(css("main")).y)
   top = tab.bounding_box(css("main")).y
   for _ in 0..4 {

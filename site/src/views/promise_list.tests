@@ -6,7 +6,7 @@ import ../kitchen { Spot }
 import ../life { Move, replay }
 import ../lives { moves_until, sail_away, telling_otto }
 import ../promises { Promise }
-import ../tabs { choose, click_slowly, open_after, save_of, text_of }
+import ../tabs { choose, click_slowly, open_after, save_of, store_save, text_of }
 
 with test_tabs
 
@@ -43,7 +43,7 @@ test "the list has a year's keepsake only if you found it, and no other year's f
   var lists = List<Text>()
   for spot in Spot.all.filter(it => it != :left_photo) {
     start = moves_until(12, :toil, []) + [:pinch, :look(spot)]
-    tab.store(:unsent, "life", save_of(moves_until(20, :toil, [], start: start)))
+    store_save(tab, save_of(moves_until(20, :toil, [], start: start)))
     lists.push(list_of(tab))
   }
 
@@ -98,7 +98,7 @@ test "a call settles whether your story was true, and the card still says so at 
   tab.click(by_boat)
   expect text_of(tab, "h2, .reminder") == "You keep your promise. | {reminder}"
   kept = called + [:answer(:offer(:toil))]
-  tab.store(:unsent, "life", save_of(moves_until(75, :toil, [], start: kept) + sail_away))
+  store_save(tab, save_of(moves_until(75, :toil, [], start: kept) + sail_away))
   expect text_of(tab, ".eyebrow, .reminder") == "The sea | {reminder}"
 }
 
@@ -185,14 +185,6 @@ test "on a phone, the promise that's due comes just under its call's answers" {
 
 const due_card = ".promises li:first-child"
 
-fn on_a_laptop(moves: [Move]) -> BrowserTab {
-  tab = open_after(moves)
-  tab.set_reduced_motion(true)
-  tab.resize(1280, 800)
-  wait(100ms)
-  tab
-}
-
 // The card that's due, the five answers, the spark and the hearts are all in the window, side by
 // side.
 fn expect_call_in_sight(tab: BrowserTab) {
@@ -209,7 +201,7 @@ fn expect_call_in_sight(tab: BrowserTab) {
 
 test "at 1280 by 800, a call's card and answers are in sight, however far you had scrolled" {
   start = moves_until(12, :toil, []) + [:pinch, :look(:left_photo), :look(:tin)]
-  tab = on_a_laptop(moves_until(23, :toil, [], start: start))
+  tab = open_after(moves_until(23, :toil, [], start: start), device: :laptop)
   tab.scroll_by(css("main"), 0.0, each(0.0, 400.0))
   wait(1s)
   choose(tab, "toil")
@@ -220,7 +212,10 @@ test "at 1280 by 800, a call's card and answers are in sight, however far you ha
 }
 
 test "a long list doesn't leave the card that's due above the window" {
-  tab = on_a_laptop(moves_until(67, :toil, [:school, :baby, :commute, :quiet_house]))
+  tab = open_after(
+    moves_until(67, :toil, [:school, :baby, :commute, :quiet_house]),
+    device: :laptop,
+  )
   tab.scroll_by(css("main"), 0.0, 170.0)
   wait(1s)
   expect tab.bounding_box(css(".panel")).y < 0.0
@@ -259,11 +254,11 @@ fn with_fullest_card(promise: Promise, neck: Bend? = none) -> Text {
 
 test "all seven calls fit 1280 by 800, with the fullest card or after living every year" {
   set_time_limit(120s)
-  tab = on_a_laptop([])
+  tab = open_after([], device: :laptop)
   for promise in Promise.all {
     // Living every year leaves too little spark for any call but the first, which adds a warning.
     for (save, lines) in [(with_fullest_card(promise), 3), (save_of(until_call(promise)), 1)] {
-      tab.store(:unsent, "life", save)
+      store_save(tab, save)
       expect text_of(tab, "{due_card} header small").ends_with("due at {promise.due_at}")
       expect tab.count(css("{due_card} p")) == lines
       expect_call_in_sight(tab)
@@ -283,7 +278,10 @@ fn expect_neck_in_sight(tab: BrowserTab) {
 }
 
 test "at 1280 by 800, a neck has the reminder in sight, and can still be held" {
-  tab = on_a_laptop(moves_until(12, :toil, []) + [:pinch, :look(:left_photo), :look(:tin)])
+  tab = open_after(
+    moves_until(12, :toil, []) + [:pinch, :look(:left_photo), :look(:tin)],
+    device: :laptop,
+  )
   click_slowly(tab, css("#onward"))
   click_slowly(tab, "“A trip to the mountains, by tandem.”")
   for button in ["#onward", ".own-up", "#onward", ".own-up", "#onward"] {
@@ -303,15 +301,15 @@ test "all six necks with a promise fit 1280 by 800, whatever its card has and ho
   set_time_limit(120s)
   neck = each(Bend.all[1..])
   promise = promises.due_in(neck) else panic("every bend but the first has one")
-  tab = on_a_laptop([])
+  tab = open_after([], device: :laptop)
   for (save, lines) in [
     (with_fullest_card(promise, neck: neck), 3),
     (save_of(moves_until(neck.from, :toil, [])), 1),
   ] {
     for scrolled in [0.0, 100.0, 1000.0] {
-      tab.store(:unsent, "life", save_of(moves_until(neck.from - 1, :toil, [])))
+      store_save(tab, save_of(moves_until(neck.from - 1, :toil, [])))
       tab.scroll_by(css("main"), 0.0, scrolled)
-      tab.store(:unsent, "life", save)
+      store_save(tab, save)
       expect text_of(tab, "{due_card} header small").ends_with("due at {promise.due_at}")
       expect tab.count(css("{due_card} p")) == lines
       expect_neck_in_sight(tab)

@@ -4,7 +4,7 @@ import ../dice { Seed }
 import ../habits { Habit }
 import ../life { Move, replay }
 import ../lives { moves_until }
-import ../tabs { click_slowly, open_after, pause, save_of, text_of }
+import ../tabs { click_slowly, open_after, pause, save_of, store_save, text_of }
 
 with test_tabs
 
@@ -145,7 +145,7 @@ test "each kitchen names just the habits that its lake turns out to hold" {
     for i, bend in Bend.all {
       ending = replay(Seed(seed), start + skipping(Bend.all.size) + [:visit_lake(bend)])
       lake = ending.diary().filter(year => year.is_skipped)
-      tab.store(:unsent, "life", save_of(start + skipping(i) + [:pinch], seed: seed))
+      store_save(tab, save_of(start + skipping(i) + [:pinch], seed: seed))
       said = text_of(tab, ".prompt")
       expect Habit.all.filter(habit => said.contains(habit.label.lower_ascii()))
         == Habit.all.filter(habit => lake.any(year => year.habit == habit))
@@ -188,7 +188,7 @@ test "of all the questions in a life, just the seven about promises have that wa
   var warned = List<Text>()
   for i, move in moves {
     if move != :open_door { continue }
-    tab.store(:unsent, "life", save_of(moves[..i + 1]))
+    store_save(tab, save_of(moves[..i + 1]))
     if tab.is_visible(warning) { warned.push(text_of(tab, ".eyebrow")) }
   }
 

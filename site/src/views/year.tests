@@ -1,7 +1,7 @@
 import test_tabs { css }
 import ../habits { Habit }
 import ../lives { drop_call, moves_until }
-import ../tabs { open_after, pause, save_of, text_of }
+import ../tabs { open_after, pause, save_of, store_save, text_of }
 
 with test_tabs
 
@@ -27,7 +27,7 @@ test "after any choice the keyboard is on an open one, and on the same one if th
   for second in Habit.all {
     for pressed in Habit.all {
       moves = moves_until(28, usual, []) + [:choose(second), :choose(second)] + drop_call
-      tab.store(:unsent, "life", save_of(moves))
+      store_save(tab, save_of(moves))
       choice = css("[data-habit={pressed.name}]")
       pause()
       tab.press_in(choice, "enter")
