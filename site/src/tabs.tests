@@ -91,6 +91,16 @@ pub fn let_drop(tab: BrowserTab) {
 
 pub fn text_of(tab: BrowserTab, selector: Str) -> Text { tab.texts(css(selector)).join(" | ") }
 
+// Whether all that `selector` matches lies wholly inside a window of this width and height.
+pub fn is_in_sight(tab: BrowserTab, selector: Str, window: (Int, Int)) -> Bool {
+  tab.bounding_boxes(css(selector)).all(box => {
+    0.0 <= box.x
+      and box.x + box.width <= F64(window.0)
+      and 0.0 <= box.y
+      and box.y + box.height <= F64(window.1)
+  })
+}
+
 // The color at a point of a picture, which is given in the units that it's drawn in.
 pub fn color_on(tab: BrowserTab, canvas: Str, point: Point) -> (Int, Int, Int) {
   scale = tab.bounding_box(css(canvas)).width / 1000.0

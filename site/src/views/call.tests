@@ -2,7 +2,7 @@ import test_tabs { BrowserTab, css, wait }
 import ../bends { Bend }
 import ../life { Move }
 import ../lives { moves_until, telling_otto }
-import ../tabs { click_slowly, open_after, text_of }
+import ../tabs { click_slowly, is_in_sight, open_after, text_of }
 
 with test_tabs
 
@@ -183,6 +183,5 @@ test "on a phone, the verdict is in sight however far you had scrolled toward th
   wait(1s)
   tab.click("Let it drop")
   wait(1s)
-  verdict = tab.bounding_box(css(".reaction"))
-  expect verdict.y > -1.0 and verdict.y + verdict.height <= 640.0
+  expect is_in_sight(tab, ".reaction", (360, 640))
 }

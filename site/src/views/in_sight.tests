@@ -4,14 +4,9 @@ import ../bends { Bend }
 import ../kitchen { Spot }
 import ../life { Move }
 import ../lives { moves_until, telling_otto }
-import ../tabs { open_after, pause, save_of, store_save, text_of }
+import ../tabs { is_in_sight, open_after, pause, save_of, store_save, text_of }
 
 with test_tabs
-
-fn is_in_sight(tab: BrowserTab, selector: Str, height: Int) -> Bool {
-  tab.bounding_boxes(css(selector))
-    .all(box => box.y > -1.0 and box.y + box.height < F64(height + 1))
-}
 
 // Scrolls only as far as the button needs.
 fn reach_and_tap(tab: BrowserTab, button: Str, height: Int) {
@@ -42,7 +37,7 @@ test "on a phone, the neck after a searched kitchen has its name and its warning
 
     reach_and_tap(tab, "Back to the river", height)
     expect text_of(tab, "h2") == bend.title and tab.count(css("#due")) == 1
-    expect is_in_sight(tab, "h2, #due", height)
+    expect is_in_sight(tab, "h2, #due", (width, height))
   }
 }
 
@@ -52,9 +47,9 @@ test "on a phone, a visitor's verdict and the next question have their headings 
   pinch_and_search(tab, 664)
   reach_and_tap(tab, css("#onward"), 664)
   reach_and_tap(tab, "“A trip to the mountains, by tandem.”", 664)
-  expect text_of(tab, "h2") == "Otto knows better." and is_in_sight(tab, "h2", 664)
+  expect text_of(tab, "h2") == "Otto knows better." and is_in_sight(tab, "h2", (390, 664))
   reach_and_tap(tab, css("#onward"), 664)
-  expect text_of(tab, "h2") == "Wren asks" and is_in_sight(tab, "h2", 664)
+  expect text_of(tab, "h2") == "Wren asks" and is_in_sight(tab, "h2", (390, 664))
 }
 
 // Phones held either way. The last is wide enough to have the panel beside the picture.
@@ -93,7 +88,7 @@ test "a neck, a question or a verdict arrives in sight, on any phone and however
       scroll_to(tab, scrolled)
       tab.press("enter")
       expect text_of(tab, ".panel h2") != before
-      expect is_in_sight(tab, ".panel h2, #due", height)
+      expect is_in_sight(tab, ".panel h2, #due", (width, height))
     }
   }
 }
@@ -115,9 +110,9 @@ test "a tab that catches up from one neck, question or verdict to another has th
 
   tab = open_after(moves_until(early, :toil, []) + approach, device: :phone(640, 280))
   scroll_to(tab, 5000.0)
-  expect not is_in_sight(tab, ".panel h2", 280)
+  expect not is_in_sight(tab, ".panel h2", (640, 280))
   store_save(tab, save_of(moves_until(late, :toil, []) + approach))
-  expect is_in_sight(tab, ".panel h2, #due", 280)
+  expect is_in_sight(tab, ".panel h2, #due", (640, 280))
 }
 
 test "searching with a visitor at the door doesn't move the page" {
@@ -128,7 +123,7 @@ test "searching with a visitor at the door doesn't move the page" {
   )
   scroll_to(tab, 0.0)
   for spot in [Spot.left_photo, :tin, :drawer] { tab.tap(spot.label) }
-  expect tab.count(css(".hints li")) == 3 and not is_in_sight(tab, ".panel h2", 400)
+  expect tab.count(css(".hints li")) == 3 and not is_in_sight(tab, ".panel h2", (390, 400))
   expect tab.bounding_box(css("main")).y == 0.0
 }
 
@@ -142,5 +137,5 @@ test "a run of years leaves the choices where they are, even with the age out of
     expect tab.bounding_box(css("main")).y == top
   }
 
-  expect text_of(tab, "h2") == "Age 40" and not is_in_sight(tab, "h2", 280)
+  expect text_of(tab, "h2") == "Age 40" and not is_in_sight(tab, "h2", (640, 280))
 }

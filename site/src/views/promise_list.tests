@@ -6,7 +6,7 @@ import ../kitchen { Spot }
 import ../life { Move, replay }
 import ../lives { moves_until, sail_away, telling_otto }
 import ../promises { Promise }
-import ../tabs { choose, click_slowly, open_after, save_of, store_save, text_of }
+import ../tabs { choose, click_slowly, is_in_sight, open_after, save_of, store_save, text_of }
 
 with test_tabs
 
@@ -189,11 +189,7 @@ const due_card = ".promises li:first-child"
 // side.
 fn expect_call_in_sight(tab: BrowserTab) {
   expect tab.count(css(".choice")) == 5
-  for box in tab.bounding_boxes(css("{due_card}, .choice, #spark, .people")) {
-    expect 0.0 <= box.x and box.x + box.width <= 1280.0
-    expect 0.0 <= box.y and box.y + box.height <= 800.0
-  }
-
+  expect is_in_sight(tab, "{due_card}, .choice, #spark, .people", (1280, 800))
   map = tab.bounding_box(css(".stage"))
   card = tab.bounding_box(css(due_card))
   expect map.x + map.width < card.x and card.x + card.width < tab.bounding_box(css(".panel")).x
@@ -268,13 +264,11 @@ test "all seven calls fit 1280 by 800, with the fullest card or after living eve
 
 // The card that's due, the warning, both choices and the neck on the map are all in the window.
 fn expect_neck_in_sight(tab: BrowserTab) {
-  boxes = tab.bounding_boxes(css("{due_card}, #due, .choice, .neck"))
+  parts = "{due_card}, #due, .choice, .neck"
+  expect is_in_sight(tab, parts, (1280, 800))
+  boxes = tab.bounding_boxes(css(parts))
   expect boxes.size == 5
-  for box in boxes {
-    expect 0.0 <= box.x and box.x + box.width <= 1280.0
-    expect 0.0 <= box.y and box.y + box.height <= 800.0
-    expect boxes.count(other => other.overlaps(box)) == 1
-  }
+  for box in boxes { expect boxes.count(other => other.overlaps(box)) == 1 }
 }
 
 test "at 1280 by 800, a neck has the reminder in sight, and can still be held" {
