@@ -4,7 +4,8 @@ import ./habits { Habit }
 import ./life { Move }
 import ./lives { drop_call, moves_until, sail_away }
 import ./tabs {
-  Place, choose, click_slowly, let_drop, open_after, pause, store_save, stored_save, text_of,
+  Place, answer_door, choose, click_slowly, let_drop, open_after, pause, store_save, stored_save,
+  text_of,
 }
 
 with test_tabs
@@ -198,11 +199,7 @@ test "a whole life can be played from the first screen to the sea, skipping ever
 fn skip_and_bluff(tab: BrowserTab) {
   click_slowly(tab, css("#pinch"))
   wait(3s)
-  for _ in 0..3 {
-    click_slowly(tab, css("#onward"))
-    click_slowly(tab, css(".answer:first-child"))
-  }
-
+  for _ in 0..3 { answer_door(tab, css(".answer:first-child")) }
   click_slowly(tab, "Back to the river")
 }
 

@@ -2,7 +2,7 @@
 // to it.
 import test_tabs { css, open_tab }
 import ./life { Move }
-import ./lives { moves_until, sail_away }
+import ./lives { answering_all, moves_until, sail_away }
 import ./tabs { choose, click_slowly, open_after, save_of, store_save, stored_save, text_of }
 
 with test_tabs
@@ -65,7 +65,7 @@ fn from_a_neck(approach: [Move], control: Str) -> Press {
 }
 
 fn presses() -> List<Press> {
-  answered = [1, 2, 3].flat_map(_ => [Move.open_door, Move.reply(:own_up)])
+  answered = answering_all(:own_up)
   estuary = moves_until(75, :toil, [])
   other_estuary = moves_until(75, :roam, [:baby])
   (call, later_call) = (moves_until(24, :toil, []), moves_until(49, :toil, [:commute]))

@@ -1,5 +1,6 @@
 // Ways to play part of a life, for other tests to start from.
 import ./bends { Bend }
+import ./bluff { Reply }
 import ./dice { Seed }
 import ./habits { Habit }
 import ./life { Life, Move, replay }
@@ -35,10 +36,18 @@ pub fn moves_until(
   moves
 }
 
+// Lets in a kitchen's visitors, one for each of `replies`.
+pub fn answering(replies: [Reply]) -> List<Move> {
+  replies.flat_map(reply => [Move.open_door, Move.reply(reply)])
+}
+
+// Gives all three visitors the same reply.
+pub fn answering_all(reply: Reply) -> List<Move> { answering([reply, reply, reply]) }
+
 // Pinches off the first bend, turns over the photograph of Wren's tonsils, and tells a story about
 // that promise. With seed 1 it's Otto who asks, and he wasn't there.
 pub fn telling_otto(story: Habit) -> List<Move> {
-  moves_until(12, :toil, []) + [:pinch, :look(:left_photo), :open_door, :reply(:bluff(story))]
+  moves_until(12, :toil, []) + [:pinch, :look(:left_photo)] + answering([:bluff(story)])
 }
 
 pub const drop_call: List<Move> = [:answer(:let_drop), :end_call]

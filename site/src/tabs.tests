@@ -83,6 +83,12 @@ pub fn click_slowly(tab: BrowserTab, target: Str) {
 
 pub fn choose(tab: BrowserTab, habit: Str) { click_slowly(tab, css("[data-habit={habit}]")) }
 
+// Lets in a kitchen's next visitor, and presses `answer`.
+pub fn answer_door(tab: BrowserTab, answer: Str) {
+  click_slowly(tab, css("#onward"))
+  click_slowly(tab, answer)
+}
+
 // Lets a promise drop, and ends its call.
 pub fn let_drop(tab: BrowserTab) {
   click_slowly(tab, "Let it drop")

@@ -1,6 +1,7 @@
 // A photograph is how a player tells who will catch a bluff, so these read it off the canvas.
 import test_tabs { BrowserTab, css, wait }
 import ../bends { Bend }
+import ../coats
 import ../habits { Habit }
 import ../kitchen { Spot }
 import ../life { Move, replay }
@@ -10,23 +11,23 @@ import ../story/script
 import ../tabs { click_slowly, color_on, open_after, text_of }
 import ./room
 
-data Coat { wearer: Text, red: Int, green: Int, blue: Int }
+data Coat { wearer: Text, color: (Int, Int, Int) }
 
 // Someone who only keeps busy marries Callum.
-const coats = [
-  Coat { wearer: "you", red: 0xe0, green: 0xb2, blue: 0x3c },
-  Coat { wearer: "Wren", red: 0xc4, green: 0x53, blue: 0x6a },
-  Coat { wearer: "Otto", red: 0x3f, green: 0x8a, blue: 0x6a },
-  Coat { wearer: "Pike", red: 0x8c, green: 0x85, blue: 0x77 },
-  Coat { wearer: "Callum", red: 0x3d, green: 0x74, blue: 0xb0 },
-  Coat { wearer: "Nell", red: 0x86, green: 0x63, blue: 0xb5 },
+const wardrobe = [
+  Coat { wearer: "you", color: coats.your_yellow },
+  Coat { wearer: "Wren", color: coats.wren_pink },
+  Coat { wearer: "Otto", color: coats.otto_green },
+  Coat { wearer: "Pike", color: coats.pike_gray },
+  Coat { wearer: "Callum", color: coats.spouse_blue },
+  Coat { wearer: "Nell", color: coats.nell_purple },
 ]
 
 // Whose coat is at a point, under a wash of sepia that's `sepia` hundredths strong.
 fn wearer_at(tab: BrowserTab, x: F64, y: F64, sepia: Int) -> Text? {
   (red, green, blue) = color_on(tab, "#kitchen", at(x, y))
-  coat = try coats.first_where(coat => {
-    [(red, coat.red, 225), (green, coat.green, 175), (blue, coat.blue, 95)].all(
+  coat = try wardrobe.first_where(coat => {
+    [(red, coat.color.0, 225), (green, coat.color.1, 175), (blue, coat.color.2, 95)].all(
       ((seen, dye, wash)) => (seen - (dye * (100 - sepia) + wash * sepia) / 100).abs() <= 2
     )
   })

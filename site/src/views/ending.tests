@@ -1,18 +1,14 @@
 import test_tabs { BrowserTab, css, wait }
 import ../bends { Bend }
+import ../coats { nell_purple, otto_green, pike_gray, spouse_blue, wren_pink }
 import ../draw/curve { at }
 import ../draw/shore
 import ../life { Move }
-import ../lives { moves_until, sail_away, telling_otto }
+import ../lives { answering_all, moves_until, sail_away, telling_otto }
 import ../tabs { click_slowly, color_on, let_drop, open_after, text_of }
 
 with test_tabs
 
-const wren_pink = (0xc4, 0x53, 0x6a)
-const otto_green = (0x3f, 0x8a, 0x6a)
-const pike_gray = (0x8c, 0x85, 0x77)
-const spouse_blue = (0x3d, 0x74, 0xb0)
-const nell_purple = (0x86, 0x63, 0xb5)
 const sand = (0xec, 0xd3, 0xa0)
 
 test "an old life with no skips is seen off by the people from before it wore you out" {
@@ -34,8 +30,8 @@ test "an old life that skips everything and tells it truly can be seen off by al
   tab = open_after(moves + [:sail], seed: 1, has_promises: false)
   expect text_of(tab, "#company").starts_with("Wren, Otto, Pike, Callum and Nell have come down")
   wait(200ms)
-  coats = List.filled_by(5, i => color_on(tab, "#shore", shore.standing_place(i) + at(10.0, -66.0)))
-  expect coats == [wren_pink, otto_green, pike_gray, spouse_blue, nell_purple]
+  seen = List.filled_by(5, i => color_on(tab, "#shore", shore.standing_place(i) + at(10.0, -66.0)))
+  expect seen == [wren_pink, otto_green, pike_gray, spouse_blue, nell_purple]
 }
 
 test "one person can see you off alone" {
@@ -61,7 +57,7 @@ test "someone who skips everything and admits it sails alone" {
 
 test "the tally counts each kind of reply, and a visited lake doesn't count as lived" {
   // With this seed, only the first of the three visitors was there.
-  bluffs = [1, 2, 3].flat_map(_ => [Move.open_door, Move.reply(:bluff(:roam))])
+  bluffs = answering_all(:bluff(:roam))
   before = moves_until(20, :toil, []) + [:pinch]
   after = moves_until(75, :toil, [:first_job, :waiting])[before.size + bluffs.size..]
   tab = open_after(before + bluffs + after + [:visit_lake(:first_job)] + sail_away, seed: 0)

@@ -1,7 +1,6 @@
 import test_tabs { BrowserTab, css, wait }
 import ../draw/course
-import ../life { Move }
-import ../lives { moves_until }
+import ../lives { answering, moves_until }
 import ../tabs { click_slowly, color_on, open_after, text_of }
 
 with test_tabs
@@ -48,10 +47,7 @@ test "two tabs can't visit a lake each" {
 
 test "the lake says which of your stories were true" {
   // With this seed, only the first of the three visitors was there.
-  bluffs: List<Move> = [
-    :open_door, :reply(:bluff(:please)), :open_door, :reply(:bluff(:roam)), :open_door,
-    :reply(:bluff(:toil)),
-  ]
+  bluffs = answering([:bluff(:please), :bluff(:roam), :bluff(:toil)])
   before = moves_until(20, :toil, []) + [:pinch]
   after = moves_until(75, :toil, [:first_job])[before.size + bluffs.size..]
   tab = open_after(before + bluffs + after + [:visit_lake(:first_job)], seed: 0)

@@ -1,4 +1,5 @@
 import test_tabs { BrowserTab, css, wait }
+import ../coats { otto_green }
 import ../draw/curve { at }
 import ../habits { Habit }
 import ../lives { moves_until }
@@ -40,8 +41,6 @@ test "only three places can be searched, even after a reload" {
   expect text_of(tab, ".hints small") == "The biscuit tin | The drawer | Your coat pocket"
   expect tab.is_disabled("Under the sink") and tab.is_enabled("The left photograph")
 }
-
-const otto_green = (0x3f, 0x8a, 0x6a)
 
 // The color of a grown figure's coat, at a place in the left photograph, which hangs straight here.
 fn coat_in_left_photo(tab: BrowserTab, x: F64) -> Text {

@@ -4,9 +4,11 @@ import ../dice { Seed }
 import ../habits { Habit }
 import ../kitchen { Spot }
 import ../life { Move, replay }
-import ../lives { moves_until, sail_away, telling_otto }
+import ../lives { answering_all, moves_until, sail_away, telling_otto }
 import ../promises { Promise }
-import ../tabs { choose, click_slowly, is_in_sight, open_after, save_of, store_save, text_of }
+import ../tabs {
+  answer_door, choose, click_slowly, is_in_sight, open_after, save_of, store_save, text_of,
+}
 
 with test_tabs
 
@@ -231,7 +233,7 @@ fn until_call(promise: Promise, start: List<Move> = []) -> List<Move> {
 fn with_fullest_card(promise: Promise, neck: Bend? = none) -> Text {
   bend = bends.holding(promise.made_at) else panic("it was made in a bend")
   looks = Spot.all.filter(spot => spot.slot < 3).map(spot => Move.look(spot))
-  stories = [1, 2, 3].flat_map(_ => [Move.open_door, Move.reply(:bluff(:bristle))])
+  stories = answering_all(:bluff(:bristle))
   start = moves_until(bend.from, :toil, []) + [:pinch] + looks + stories
   moves = if neck is some(ahead) {
     moves_until(ahead.from, :toil, [], start: start)
@@ -276,12 +278,9 @@ test "at 1280 by 800, a neck has the reminder in sight, and can still be held" {
     moves_until(12, :toil, []) + [:pinch, :look(:left_photo), :look(:tin)],
     device: :laptop,
   )
-  click_slowly(tab, css("#onward"))
-  click_slowly(tab, "“A trip to the mountains, by tandem.”")
-  for button in ["#onward", ".own-up", "#onward", ".own-up", "#onward"] {
-    click_slowly(tab, css(button))
-  }
-
+  answer_door(tab, "“A trip to the mountains, by tandem.”")
+  for _ in 0..2 { answer_door(tab, css(".own-up")) }
+  click_slowly(tab, "Back to the river")
   expect text_of(tab, "h2, {due_card} p")
     == "The Bottom Rung | {caption} | Keepsake: A library book, years overdue: Keels and Caulking for Beginners. | {told_false} {believed}"
   expect_neck_in_sight(tab)

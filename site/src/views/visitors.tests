@@ -3,8 +3,8 @@ import ../bends { Bend }
 import ../dice { Seed }
 import ../habits { Habit }
 import ../life { Move, replay }
-import ../lives { moves_until }
-import ../tabs { click_slowly, open_after, pause, save_of, store_save, text_of }
+import ../lives { answering, answering_all, moves_until }
+import ../tabs { answer_door, click_slowly, open_after, pause, save_of, store_save, text_of }
 
 with test_tabs
 
@@ -13,11 +13,6 @@ with test_tabs
 // Then Wren asks about the lawn and Otto about the wedding, though neither was there. Wren's
 // promise was missed, which has cost a heart.
 fn arrive() -> BrowserTab { open_after(moves_until(20, :toil, []) + [:pinch], seed: 0) }
-
-fn tell(tab: BrowserTab, answer: Str) {
-  click_slowly(tab, css("#onward"))
-  click_slowly(tab, answer)
-}
 
 const admit = "Admit that you don’t remember"
 
@@ -35,7 +30,7 @@ test "someone in the photograph catches a false story, and tells you the true on
   tab = arrive()
   tab.click("The left photograph")
   expect text_of(tab, ".hints small").contains("Otto")
-  tell(tab, "“My savings, for the pie shop.”")
+  answer_door(tab, "“My savings, for the pie shop.”")
   expect text_of(tab, "h2") == "Otto knows better."
   expect text_of(tab, ".truth")
     == "Otto has two ideas for a business, and nobody else to tell. Check his figures. The pie shop could work, if someone worked. You promise him all your Saturdays."
@@ -46,7 +41,7 @@ test "someone who isn't in the photograph believes a false story, and gives noth
   tab = arrive()
   tab.click("The middle photograph")
   expect not text_of(tab, ".hints small").contains("Wren")
-  tell(tab, admit)
+  answer_door(tab, admit)
   expect text_of(tab, "h2") == "Otto sighs." and text_of(tab, ".reaction .hearts") == "♥♥♥♡♡"
   click_slowly(tab, css("#onward"))
   expect text_of(tab, "#question").contains("Pike won’t say good morning to you.")
@@ -56,9 +51,9 @@ test "someone who isn't in the photograph believes a false story, and gives noth
 }
 
 test "Pike doesn't catch you out over a parcel while the story says that he was out" {
-  two_replies = [1, 2].flat_map(_ => [Move.open_door, Move.reply(:own_up)])
+  two_replies = answering([:own_up, :own_up])
   tab = open_after(moves_until(55, :toil, []) + [:pinch] + two_replies, seed: 1)
-  tell(tab, "“I gave his tortoise to the raffle.”")
+  answer_door(tab, "“I gave his tortoise to the raffle.”")
   expect text_of(tab, ".prompt").contains("Pike was there")
   expect text_of(tab, ".truth").contains("parcels")
     and not text_of(tab, ".truth").contains("is out")
@@ -74,7 +69,7 @@ test "someone who was at Nell's birth doesn't claim never to have heard the stor
 
 test "you find out whom you married once you leave the kitchen" {
   tab = arrive()
-  for _ in 0..3 { tell(tab, admit) }
+  for _ in 0..3 { answer_door(tab, admit) }
   expect text_of(tab, "h2") == "Otto shrugs." and not tab.screen().contains("Callum")
   click_slowly(tab, "Back to the river")
   expect text_of(tab, "h2") == "The Small Hours" and text_of(tab, ".people").contains("Callum")
@@ -132,8 +127,8 @@ test "a kitchen doesn't say that the other you used a habit which never came up"
 
 // Pinches off the next `count` bends, and owns up in each kitchen.
 fn skipping(count: Size) -> List<Move> {
-  replies = [1, 2, 3].flat_map(_ => [Move.open_door, Move.reply(:own_up)])
-  List.filled(count, [Move.pinch] + replies + [:leave_kitchen]).flat_map(moves => moves)
+  List.filled(count, [Move.pinch] + answering_all(:own_up) + [:leave_kitchen])
+    .flat_map(moves => moves)
 }
 
 test "each kitchen names just the habits that its lake turns out to hold" {
