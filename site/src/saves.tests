@@ -73,7 +73,7 @@ test "a saved life has the same lake and the same ending as when it was saved" {
   expect text_of(tab, ".tally dd") == "3 of 24 | 0 | 5 | 9 | 7"
 }
 
-// A save that was written by hand, or by an earlier version of the page, can hold such moves.
+// A save that was written by hand, or by another version of the page, can hold such moves.
 test "moves that weren't allowed make no difference to a saved life" {
   lake = `{"visit_lake":"commute"}`
   clean = open_recorded(to_the_sea() + [lake])
@@ -95,7 +95,7 @@ fn until_23() -> List<Text> {
   busy_years(3) + [`"go_round"`] + busy_years(8) + [`"go_round"`] + busy_years(3)
 }
 
-test "a life that was saved before there were calls goes on without them, and the next has them" {
+test "a life that was saved without promises goes on without them, and the next has them" {
   set_time_limit(120s)
   tab = open_recorded(until_23(), start: `{"seed":1,`)
   choose(tab, "toil")
@@ -124,7 +124,7 @@ test "a saved answer to a call comes to the same as when it was saved" {
     == "Age 30 | Spark: 0 of 12 | ♥♥♥♥♥ | ♥♥♥♡♡ | ♥♥♥♡♡ | ♥♥♡♡♡"
 }
 
-test "a life that an older game saved opens as it was, plays on, and once given up doesn't come back" {
+test "a life in the former place opens as it was, plays on, and once given up doesn't come back" {
   set_time_limit(120s)
   (has_promises, standing) = each(
     (true, "♥♥♥♡♡ | ♥♥♥♡♡ | ♥♥♥♥♡ | ♥♥♡♡♡ | ♥♥♥♡♡ | open | open | dropped | missed"),
@@ -149,10 +149,10 @@ test "a life that an older game saved opens as it was, plays on, and once given 
   expect tab.is_visible("Set off")
 }
 
-fn open_older_save() -> BrowserTab { open_recorded(until_23(), start: `{"seed":1,`) }
+fn at_23_in_the_former_place() -> BrowserTab { open_recorded(until_23(), start: `{"seed":1,`) }
 
-test "an older game's life is kept while there's no room to save it afresh" {
-  tab = open_older_save()
+test "a life in the former place is kept while there's no room to save it afresh" {
+  tab = at_23_in_the_former_place()
   tab.set_storage_full(true)
   choose(tab, "toil")
   expect text_of(tab, "h2") == "Age 24"
@@ -161,8 +161,8 @@ test "an older game's life is kept while there's no room to save it afresh" {
   expect text_of(tab, "h2") == "Age 23"
 }
 
-test "two tabs share an older game's life, and it doesn't stand in for a save that can't be read" {
-  first = open_older_save()
+test "two tabs share a life from the former place, and it doesn't stand in for a save that can't be read" {
+  first = at_23_in_the_former_place()
   second = test_tabs.open_tab("/")
   choose(first, "toil")
   choose(second, "toil")

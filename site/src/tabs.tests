@@ -56,7 +56,7 @@ pub fn open_after(
   open_save(save_of(moves, seed: seed, has_promises: has_promises), device: device)
 }
 
-// Without promises, this is a save as the page wrote it before there were calls.
+// A life without promises was saved before there was a `has_promises` to write.
 pub fn save_of(moves: [Move], seed: Int = 1, has_promises: Bool = true) -> Text {
   rules = if has_promises { `,"has_promises":true` } else { "" }
   `{"seed":` + "{seed}" + rules + `,"moves":` + json.encode(moves.list()) + "}"

@@ -124,7 +124,7 @@ test "a neck warns of the promise that a pinch would miss, and the kitchen says 
   expect text_of(tab, ".people .hearts") == "♥♡♡♡♡ | ♥♥♥♡♡ | ♥♡♡♡♡ | ♥♥♡♡♡"
 }
 
-test "each neck but the first warns of its own promise, and none does in an old life" {
+test "each neck but the first warns of its own promise, and none does in a life without promises" {
   has_promises = each(true, false)
   warnings = Bend.all.map(bend => {
     moves = moves_until(bend.from, :toil, [], has_promises: has_promises)

@@ -11,7 +11,7 @@ with test_tabs
 
 const sand = (0xec, 0xd3, 0xa0)
 
-test "an old life with no skips is seen off by the people from before it wore you out" {
+test "a life without promises or skips is seen off by the people from before it wore you out" {
   tab = open_after(moves_until(75, :toil, [], has_promises: false), has_promises: false)
   tab.click("Sail out to sea")
   expect text_of(tab, "h2") == "Was just finishing something. Present throughout."
@@ -24,7 +24,7 @@ test "an old life with no skips is seen off by the people from before it wore yo
   expect color_on(tab, "#shore", shore.standing_place(2) + coat) == sand
 }
 
-test "an old life that skips everything and tells it truly can be seen off by all five" {
+test "a life without promises that skips everything and tells it truly can be seen off by all five" {
   moves = moves_until(75, :toil, Bend.all, has_promises: false)
     .map(move => if move is :reply(_) { Move.reply(:bluff(:toil)) } else { move })
   tab = open_after(moves + [:sail], seed: 1, has_promises: false)

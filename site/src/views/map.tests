@@ -194,7 +194,7 @@ test "the map flags the year in which each open promise on the list is due, and 
   expect flagged_ages(open_after(moves)) == ages
 }
 
-test "an old life's map has no flags" {
+test "a life without promises has no flags on its map" {
   moves = moves_until(22, :toil, [], has_promises: false)
   expect flagged_ages(open_after(moves, has_promises: false)) == ""
 }

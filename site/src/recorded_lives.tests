@@ -1,5 +1,5 @@
-// Lives that were begun before there were calls, or before there were reminders. What they came to
-// was recorded from the game as it was then, so these figures should never change.
+// Lives with promises and without, whose outcomes were recorded from the game. People have such
+// lives saved, so these figures should never change.
 import codec
 import random
 import sha256
@@ -9,8 +9,8 @@ import ./kitchen { Spot }
 import ./life { Life, Move }
 import ./people { Person }
 
-// Every move that there was.
-fn old_moves() -> List<Move> {
+// The recorded lives were drawn from these moves, in this order.
+fn river_moves() -> List<Move> {
   Habit.all.flat_map(habit => [Move.choose(habit), Move.reply(:bluff(habit))])
     + Spot.all.map(spot => Move.look(spot))
     + Bend.all.map(bend => Move.visit_lake(bend))
@@ -22,8 +22,8 @@ fn call_moves() -> List<Move> {
 }
 
 // Tries drawn moves all the way to the sea. Returns the life, and how it stood after each move.
-fn drawn_life(seed: u32, has_promises: Bool = false) -> (Life, Text) {
-  moves = if has_promises { old_moves() + call_moves() } else { old_moves() }
+fn drawn_life(seed: u32, has_promises: Bool = true) -> (Life, Text) {
+  moves = if has_promises { river_moves() + call_moves() } else { river_moves() }
   var life = Life(seed, has_promises: has_promises), rng = random.new(seed), trail = ""
   for _ in 0..20_000 {
     if life.make(moves[rng.below(moves.size)]) {
@@ -46,8 +46,8 @@ fn account(life: Life) -> Text {
   "{years} {verdicts} {hearts(life)} {shore}"
 }
 
-test "an old life comes to the same years, hearts and ending" {
-  expect List.filled_by(4, seed => account(drawn_life(u32(seed)).0)) == [
+test "a life without promises comes to the same years, hearts and ending" {
+  expect List.filled_by(4, seed => account(drawn_life(u32(seed), has_promises: false).0)) == [
     "122303030032231201232332233322322323200021123003 132010 25543 Otto,Pike,Ines",
     "2111111112123300121 140141422212310202 41400 Wren,Pike",
     "1333221203232233220111201220223312022302321202323 022302121 32254 Sunil,Nell",
@@ -55,10 +55,10 @@ test "an old life comes to the same years, hearts and ending" {
   ]
 }
 
-test "two hundred old lives stand as they did after every move" {
+test "two hundred lives without promises stand as they did after every move" {
   var all = ""
   for seed in 0..200 {
-    (life, trail) = drawn_life(u32(seed))
+    (life, trail) = drawn_life(u32(seed), has_promises: false)
     all.add("{trail} {account(life)}\n")
   }
 
@@ -66,10 +66,10 @@ test "two hundred old lives stand as they did after every move" {
     == "46ec766e55d2f1238417b6e42bcd016e06c3c2fd0445ecf4c10801cda422779c"
 }
 
-test "two hundred lives with calls stand as they did after every move" {
+test "two hundred lives with promises stand as they did after every move" {
   var all = ""
   for seed in 0..200 {
-    (life, trail) = drawn_life(u32(seed), has_promises: true)
+    (life, trail) = drawn_life(u32(seed))
     all.add("{trail} {account(life)}\n")
   }
 
