@@ -100,6 +100,21 @@ test "with no spark, the page says why only your usual choice is left" {
   expect tab.count(css(".worn-out")) == 1
 }
 
+// style.css drains the color from a picture that's marked as weary.
+test "with no spark the map is weary, but a kitchen isn't, and nor is the map near the sea" {
+  (moves, spark, weary_pictures) = each(
+    (moves_until(30, :toil, []) + drop_call, 1, 0),
+    (moves_until(31, :toil, []), 0, 1),
+    (moves_until(35, :toil, []), 0, 1),
+    (moves_until(35, :toil, []) + [:pinch], 12, 0),
+    (moves_until(75, :toil, []), 0, 0),
+  )
+
+  tab = open_after(moves)
+  expect text_of(tab, "#spark") == "Spark: {spark} of 12"
+  expect tab.count(css(".weary .picture")) == weary_pictures
+}
+
 test "the story uses the name of the person you married" {
   tab = open_after(moves_until(28, :roam, []))
   expect text_of(tab, ".prompt").ends_with("Sunil is looking at you.")

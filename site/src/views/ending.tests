@@ -3,6 +3,7 @@ import ../bends { Bend }
 import ../coats { nell_purple, otto_green, pike_gray, spouse_blue, wren_pink }
 import ../draw/curve { at }
 import ../draw/shore
+import ../habits { Habit }
 import ../life { Move }
 import ../lives { answering_all, moves_until, sail_away, telling_otto }
 import ../tabs { click_slowly, color_on, let_drop, open_after, text_of }
@@ -158,4 +159,15 @@ test "a story that's still believed as you read its lake can be found out by the
   let_drop(tab)
   tab.click("Read what you remember")
   expect tab.texts(css(".you-said"))[0].ends_with("found that out when you were 75.")
+}
+
+test "when habits tie, the epitaph goes to the one that's listed first" {
+  (childhood, character) = each(
+    ([Habit.bristle, :please, :roam], "Never could say no."),
+    ([Habit.roam, :toil, :bristle], "Was just finishing something."),
+  )
+
+  start = childhood.map(habit => Move.choose(habit))
+  tab = open_after(moves_until(75, :toil, Bend.all, start: start) + sail_away)
+  expect text_of(tab, "h2") == "{character} Is said to have had a lovely time."
 }

@@ -1,7 +1,8 @@
 import test_tabs { BrowserTab, css, wait }
+import ../bends { Bend }
 import ../draw/course
 import ../lives { answering, moves_until }
-import ../tabs { click_slowly, color_on, open_after, text_of }
+import ../tabs { click_slowly, color_on, open_after, pause, text_of }
 
 with test_tabs
 
@@ -69,4 +70,23 @@ test "someone who skipped nothing has no lake to visit" {
   tab = open_after(moves_until(75, :toil, []))
   expect text_of(tab, ".prompt").starts_with("There are no lakes behind you.")
   expect tab.count(css(".lake-choice, .lake")) == 0
+}
+
+test "a visit warns of the other lakes if there are any, and only an answer closes its question" {
+  (lakes, question) = each(
+    (Bend.all.list(), "Visit Double Maths? | The others will stay under the mist for good."),
+    (List.filled(1, Bend.school), "Visit Double Maths?"),
+  )
+
+  tab = open_after(moves_until(75, :toil, lakes))
+  lake = css(".lake-choice", showing: "Double Maths")
+  tab.click(lake)
+  expect text_of(tab, "dialog :is(h2, p)") == question and tab.is_focused("Cancel")
+  pause()
+  tab.point_at(css("dialog"), -40.0, -40.0)
+  tab.pointer_down()
+  tab.pointer_up()
+  expect text_of(tab, "dialog :is(h2, p)") == question
+  tab.press("escape")
+  expect tab.count(css("dialog")) == 0 and tab.is_focused(lake)
 }

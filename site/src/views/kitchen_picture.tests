@@ -104,3 +104,12 @@ test "each button lies over the thing that it names" {
     expect is_over(tab, label, "#kitchen", at(x, y))
   }
 }
+
+test "a photograph can still be turned over once there's no time to search" {
+  tab = open_after(moves_until(12, :toil, []) + [:pinch], seed: each(0..4))
+  for place in ["The biscuit tin", "The drawer", "Your coat pocket"] { tab.click(place) }
+  expect text_of(tab, "#searches").ends_with("There’s no time to search anywhere else.")
+  tab.click("The left photograph")
+  expect text_of(tab, ".hints .photo p")
+    == "Wren, minus tonsils. Won’t let go of the bucket and spade."
+}

@@ -312,3 +312,25 @@ test "all six necks with a promise fit 1280 by 800, whatever its card has and ho
     }
   }
 }
+
+fn where_the_list_is(tab: BrowserTab) -> Str {
+  (map, panel) = (tab.bounding_box(css(".stage")), tab.bounding_box(css(".panel")))
+  list = tab.bounding_box(css(".promises"))
+  if list.y >= max(map.y + map.height, panel.y + panel.height) { return "below" }
+  is_between = map.x + map.width < list.x and list.x + list.width < panel.x
+  if is_between { "between" } else { "elsewhere" }
+}
+
+test "from a width of 1056, a neck and a call have the list between the map and the panel" {
+  (width, place) = each((1056, "between"), (1055, "below"))
+  tab = open_after(moves_until(each(20, 24), :toil, [:school]))
+  tab.resize(width, 800)
+  expect where_the_list_is(tab) == place
+}
+
+test "the list goes back below the map and the panel once you've chosen to go round" {
+  tab = open_after(moves_until(20, :toil, [:school]), device: :laptop)
+  expect where_the_list_is(tab) == "between"
+  tab.click(css("#go-round"))
+  expect where_the_list_is(tab) == "below"
+}

@@ -189,3 +189,19 @@ test "of all the questions in a life, just the seven about promises have that wa
 
   expect warned == [14, 21, 31, 36, 53, 57, 66].map(age => "What you promised · aged {age}")
 }
+
+test "an admission or a true story shows whether Otto was there" {
+  (seed, answer, response) = each(
+    (1, admit, "Otto wasn’t there either, so that makes two of you."),
+    (2, admit, "“You often were.” Otto was there, and tells you how it went."),
+    (
+      2,
+      "“A trip to the seaside, in a homemade boat.”",
+      "That’s just how it was, and Otto was there to see it.",
+    ),
+  )
+
+  tab = open_after(moves_until(12, :toil, []) + [:pinch], seed: seed)
+  answer_door(tab, answer)
+  expect text_of(tab, ".prompt") == response
+}

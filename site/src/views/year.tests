@@ -1,7 +1,7 @@
 import test_tabs { css }
 import ../habits { Habit }
 import ../lives { drop_call, moves_until }
-import ../tabs { open_after, pause, save_of, store_save, text_of }
+import ../tabs { choose, open_after, pause, save_of, store_save, text_of }
 
 with test_tabs
 
@@ -36,4 +36,26 @@ test "after any choice the keyboard is on an open one, and on the same one if th
       expect tab.is_focused(choice) == tab.is_enabled(choice)
     }
   }
+}
+
+test "the panel begins with your childhood, the kitchen that you've left, or the year that you lived" {
+  tab = open_after([])
+  expect text_of(tab, ".panel > .last-year:first-child")
+    == "The first nine years go by in a blur of jam. Whatever you do from here on becomes a habit."
+  store_save(tab, save_of(moves_until(20, :toil, [:school])))
+  washing_up = "You wash up the cups, and pick up the life where the other you left it."
+  expect text_of(tab, ".panel > .last-year:first-child, h2") == "{washing_up} | The Bottom Rung"
+  tab.click(css("#go-round"))
+  expect text_of(tab, ".panel > .last-year:first-child, h2") == "{washing_up} | Age 20"
+  choose(tab, "toil")
+  expect text_of(tab, ".panel > .last-year:first-child, h2")
+    == "You make a list, and then a list of the lists. | Age 21"
+}
+
+test "a year with someone who has five hearts says so, and leaves them five" {
+  kept = moves_until(24, :toil, []) + [:answer(:offer(:toil))]
+  tab = open_after(moves_until(53, :toil, [:baby, :commute], start: kept))
+  expect text_of(tab, "#stakes, #spark") == "Wren couldn’t be fonder of you. | Spark: 7 of 12"
+  choose(tab, "toil")
+  expect text_of(tab, "h2, .people li:first-child .hearts") == "Age 54 | ♥♥♥♥♥"
 }
