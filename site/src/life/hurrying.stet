@@ -7,7 +7,7 @@ pub fn Life.can_hurry(self) -> Bool {
   @stage is :living
     and @age() > first_age
     and bends.starting_at(@age()) is none
-    and @promise_due() is none
+    and promise_due(@age(), @has_promises) is none
     and script.episode_at(@age() - 1) is none
     and script.episode_at(@age()) is none
 }
