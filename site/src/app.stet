@@ -1,9 +1,9 @@
 // The page: a picture, a panel with whatever there is to decide, and how the life stands.
 import widgets/tooltips
+import ./confirmation { ConfirmationDialog }
 import ./draw/chart
 import ./game
 import ./pinching
-import ./questions { QuestionDialog }
 import ./views/call { CallPanel, VerdictPanel }
 import ./views/ending { EndingPanel, ShorePicture }
 import ./views/estuary { EstuaryPanel }
@@ -18,7 +18,7 @@ import ./views/year { YearPanel }
 
 // No life is erased without your saying yes to a warning, and there's no other way to save.
 claim before game.save(shown, next) {
-  not game.erases(shown, next) or questions.ask(is_destructive: true) returned true
+  not game.erases(shown, next) or confirmation.ask(is_destructive: true) returned true
 }
 
 claim never uses Storage.set except [game.save]
@@ -45,7 +45,7 @@ view Page() {
     <section class="panel" aria-label="What now"><Panel/></section>
     <Standing/>
     <PromiseList/>
-    <QuestionDialog/>
+    <ConfirmationDialog/>
     <tooltips.Tooltips/>
   </main>
 }

@@ -2,9 +2,10 @@
 // so no saved text can make a life that breaks its rules.
 import json { Json }
 import storage
+import ./confirmation
 import ./dice { Seed }
 import ./life { Move, replay }
-import ./questions
+import ./presses
 
 // There's no seed until you set off. A save from before there were calls has no `has_promises`.
 pub data Saved { seed: Seed? = none, has_promises: Bool = false, moves: List<Move> = [] }
@@ -80,6 +81,9 @@ pub spec fn erases(shown: Saved, next: Saved) -> Bool {
 // meanwhile.
 pub fn confirm(title: Str, accept: Str, detail: Str = "", is_destructive: Bool = false) -> Bool {
   asked_about = copy @saved.value
-  is_sure = await questions.ask(title, accept, detail, is_destructive)
+  is_sure = await confirmation.ask(title, accept, detail, is_destructive)
+
+  // After a no you may be free to hurry, but the rest of a double click mustn't choose for you.
+  if is_sure or not @life.can_hurry() { presses.in_a_run() }
   is_sure and @saved.value == asked_about
 }

@@ -1,4 +1,6 @@
-// Every button in the panel that starts a life or makes a move, with the rule for quick presses.
+// Every button in the panel that starts a life or makes a move. A run of quick presses on these
+// hurries through dull years, and stops at anything else until you pause.
+import ../game
 import ../presses
 
 pub view MoveButton(on.press, is_disabled: Bool = false, children: view(), ...button) {
@@ -6,10 +8,18 @@ pub view MoveButton(on.press, is_disabled: Bool = false, children: view(), ...bu
   <button
     disabled={is_disabled}
     data-allow-double-press={if presses.in_a_run.running { some("") } else { none }}
-    on.click={if presses.heed(event) { await on.press() }}
-    on.pointerup={if is_disabled { presses.note(event) }}
+    on.click={if heed(event) { await on.press() }}
+    on.pointerup={if is_disabled { _ = heed(event) }}
     ...
   >
     children()
   </button>
+}
+
+// Notes a press, and returns whether it may act.
+fn heed(press: PointerEvent) -> Bool {
+  was_quick = presses.is_quick(press)
+  presses.note(press)
+  presses.in_a_run()
+  not was_quick or game.life.can_hurry()
 }
