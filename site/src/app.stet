@@ -4,6 +4,7 @@ import ./confirmation { ConfirmationDialog }
 import ./draw/chart
 import ./game
 import ./pinching
+import ./saving
 import ./views/call { CallPanel, VerdictPanel }
 import ./views/ending { EndingPanel, ShorePicture }
 import ./views/estuary { EstuaryPanel }
@@ -17,20 +18,20 @@ import ./views/welcome { WelcomePanel }
 import ./views/year { YearPanel }
 
 // No life is erased without your saying yes to a warning, and there's no other way to save.
-claim before game.save(shown, next) {
-  not game.erases(shown, next) or confirmation.ask(is_destructive: true) returned true
+claim before saving.save(shown, next) {
+  not saving.erases(shown, next) or confirmation.ask(is_destructive: true) returned true
 }
 
-claim never uses Storage.set except [game.save]
+claim never uses Storage.set except [saving.save]
 
 view Page() {
-  if not game.is_loaded { return }
+  if not saving.is_loaded { return }
 
   <main class="light game" on.keydown={ignore_held_enter(event)}>
     <header>
       <h1>"Skip the Dull Parts"</h1>
       if game.seed is not none {
-        <button class="ghost small" on.click={await start_over()}>"Start over"</button>
+        <button class="ghost small" on.click={await game.start_over()}>"Start over"</button>
       }
     </header>
     <div
@@ -77,17 +78,6 @@ view Panel() {
     :near_sea => <EstuaryPanel/>
     :at_sea => <EndingPanel/>
   }
-}
-
-fn start_over() {
-  is_sure = await game.confirm(
-    "Give up this life?",
-    accept: "Give it up",
-    detail: "You can’t come back to it.",
-    is_destructive: true,
-  )
-
-  if is_sure { game.forget() }
 }
 
 // The focus goes to the next choice each time, so holding Enter down would spend a life in seconds.

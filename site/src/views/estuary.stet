@@ -10,7 +10,7 @@ pub view EstuaryPanel() {
     class="onward"
     class.primary={not game.life.can_visit_a_lake()}
     id="sail"
-    on.press={await sail()}
+    on.press={await game.sail()}
   >
     "Sail out to sea"
   </MoveButton>
@@ -33,7 +33,7 @@ view LakeChoice() {
   </p>
   <div class="choices">
     for bend in game.life.lakes {
-      <MoveButton class="plain choice lake-choice" on.press={await visit(bend)}>
+      <MoveButton class="plain choice lake-choice" on.press={await game.visit_lake(bend)}>
         <span>{bend.title}</span><small>{bend.ages()}</small>
       </MoveButton>
     }
@@ -46,25 +46,4 @@ view Lake(bend: Bend) {
     <h2 tabindex="-1" autofocus>{bend.title}</h2>
   </hgroup>
   <Diary years={game.life.diary().filter(year => year.is_skipped)} label="The years in the lake"/>
-}
-
-pub fn visit(bend: Bend) {
-  detail = if game.life.lakes.size > 1 {
-    "The others will stay under the mist for good."
-  } else {
-    ""
-  }
-
-  if await game.confirm("Visit {bend.title}?", accept: "Walk back", detail: detail) {
-    game.play(:visit_lake(bend))
-  }
-}
-
-fn sail() {
-  if game.life.can_visit_a_lake() {
-    is_sure = await game.confirm("Leave without visiting a lake?", accept: "Leave them be")
-    if not is_sure { return }
-  }
-
-  game.play(:sail)
 }

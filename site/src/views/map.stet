@@ -8,7 +8,6 @@ import ../draw/pen { Area }
 import ../draw/river
 import ../game
 import ../pinching
-import ./estuary
 import ./frames
 import ./overlay { Overlay }
 
@@ -75,7 +74,7 @@ view Lake(bend: Bend) {
     <button
       class="plain lake"
       aria-label="Visit {bend.title}"
-      on.click={await estuary.visit(bend)}
+      on.click={await game.visit_lake(bend)}
     ></button>
   </Overlay>
 }
