@@ -22,13 +22,6 @@ pub fn attendance(ledger: Ledger) -> Str {
   }
 }
 
-// "Wren", "Wren and Otto", or "Wren, Otto and Pike".
-pub fn listed(names: [Text]) -> Text {
-  if names.size < 2 { return names.join("") }
-  "{names[..names.size - 1].join(", ")} and {names[names.size - 1]}"
-}
-
-expect listed(["Wren"]) == "Wren" and listed(["Wren", "Otto", "Pike"]) == "Wren, Otto and Pike"
 expect character(Practice { please: 1, toil: 2, roam: 5, bristle: 4 }) == "Has only stepped out."
 
 test "only someone who skipped nothing was present throughout" {

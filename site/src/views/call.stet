@@ -2,10 +2,11 @@
 import ../game
 import ../promises { Call, Promise }
 import ../story/calls
-import ./move_button { MoveButton }
-import ./sight
-import ./visitors { StandingNow, quoted }
-import ./year { LastYear }
+import ./shared/hearts { StandingNow }
+import ./shared/last_year { LastYear }
+import ./shared/move_button { MoveButton }
+import ./shared/sight
+import ./shared/wording { outcome_of, quoted }
 
 pub view CallPanel(promise: Promise) {
   if not promise.is_last() { <LastYear/> }
@@ -66,10 +67,4 @@ pub view VerdictPanel(call: Call) {
 fn headline(call: Call) -> Text {
   :offer(habit) = call.answer else return "You let it drop."
   if habit == call.truth { "You keep your promise." } else { "That wasn’t the promise." }
-}
-
-pub fn outcome_of(call: Call) -> Text {
-  words = calls.about(call.promise)
-  :offer(habit) = call.answer else return game.cast.fill_in(words.dropped)
-  game.cast.fill_in(if habit == call.truth { words.kept.at(habit) } else { words.botched })
 }

@@ -6,9 +6,10 @@ import ../epitaph
 import ../game
 import ../promises { Promise }
 import ../story/script
-import ./diary { Diary }
-import ./frames
-import ./move_button { MoveButton }
+import ./shared/diary { Diary }
+import ./shared/frames
+import ./shared/move_button { MoveButton }
+import ./shared/wording { listed }
 
 pub view ShorePicture() {
   fn animate(canvas: HTMLCanvasElement) {
@@ -54,9 +55,8 @@ fn farewell() -> Text {
   names = game.life.on_the_shore().map(person => game.cast.name(person))
   match names.size {
     0 => "The beach is empty. They all meant to come, but they weren’t sure that you’d notice."
-    1 => "{epitaph.listed(names)} has come down to the shore, and waves until you’re out of sight."
-    else =>
-      "{epitaph.listed(names)} have come down to the shore, and wave until you’re out of sight."
+    1 => "{listed(names)} has come down to the shore, and waves until you’re out of sight."
+    else => "{listed(names)} have come down to the shore, and wave until you’re out of sight."
   }
 }
 

@@ -1,8 +1,8 @@
 // Near the sea, where you may visit one lake.
 import ../bends { Bend }
 import ../game
-import ./diary { Diary }
-import ./move_button { MoveButton }
+import ./shared/diary { Diary }
+import ./shared/move_button { MoveButton }
 
 pub view EstuaryPanel() {
   if game.life.visited_lake is some(bend) { <Lake bend={bend}/> } else { <LakeChoice/> }

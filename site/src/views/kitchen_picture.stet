@@ -6,8 +6,8 @@ import ../draw/room { Room }
 import ../game
 import ../kitchen { Hint, Kitchen, Spot }
 import ../people { Person }
-import ./frames
-import ./overlay { Overlay }
+import ./shared/frames
+import ./shared/overlay { Overlay }
 
 pub view KitchenPicture(kitchen: Kitchen, bend: Bend) {
   live shown = Room {

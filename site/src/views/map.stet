@@ -8,8 +8,8 @@ import ../draw/pen { Area }
 import ../draw/river
 import ../game
 import ../pinching
-import ./frames
-import ./overlay { Overlay }
+import ./shared/frames
+import ./shared/overlay { Overlay }
 
 // Below this width in pixels, the names of the bends would be too small to read.
 const small_width = 560

@@ -4,10 +4,10 @@ import ../game
 import ../habits { Habit }
 import ../pinching
 import ../story/script
-import ./habit_tag { in_words }
-import ./move_button { MoveButton }
-import ./sight
-import ./year { LastYear }
+import ./shared/last_year { LastYear }
+import ./shared/move_button { MoveButton }
+import ./shared/sight
+import ./shared/wording { in_words }
 
 pub view NeckPanel(bend: Bend) {
   live dull = script.dull_years_in(bend)

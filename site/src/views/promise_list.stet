@@ -1,8 +1,7 @@
 // The promises that you know of, with as much as you've found out about each.
 import ../game
 import ../life { Entry }
-import ./diary { looking_back }
-import ./visitors { quoted }
+import ./shared/wording { looking_back, quoted }
 
 pub view PromiseList() {
   live entries = game.life.promise_list()

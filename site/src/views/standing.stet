@@ -4,8 +4,8 @@ import ../game
 import ../habits { Habit }
 import ../life { full_spark, shore_fondness }
 import ../people
-import ./habit_tag { HabitTag }
-import ./hearts { Hearts }
+import ./shared/habit_tag { HabitTag }
+import ./shared/hearts { Hearts }
 
 pub view Standing() {
   <div class="standing">

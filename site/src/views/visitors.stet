@@ -1,15 +1,12 @@
 // The conversation at the kitchen door.
 import ../bends { Bend }
 import ../game
-import ../habits { Habit }
 import ../kitchen { Exchange, Kitchen, Question }
-import ../people { Person }
 import ../story/script
-import ./diary { Account }
-import ./habit_tag { in_words }
-import ./hearts { Hearts }
-import ./move_button { MoveButton }
-import ./sight
+import ./shared/hearts { StandingNow }
+import ./shared/move_button { MoveButton }
+import ./shared/sight
+import ./shared/wording { Account, in_words, quoted }
 
 pub view VisitorsPanel(kitchen: Kitchen, bend: Bend) {
   if kitchen.question() is some(question) {
@@ -88,8 +85,6 @@ view Asking(question: Question) {
   }
 }
 
-pub fn quoted(age: Int, habit: Habit) -> Text { "“{script.answer_at(age, habit)}”" }
-
 view Reaction(exchange: Exchange) {
   live name = game.cast.name(exchange.asker)
 
@@ -110,12 +105,6 @@ view Reaction(exchange: Exchange) {
       <p class="truth"><Account age={exchange.age} habit={habit}/></p>
     }
   </div>
-}
-
-pub view StandingNow(person: Person) {
-  <p class="standing-now">
-    "{game.cast.name(person)}, {person.role} " <Hearts count={game.life.fondness(person)}/>
-  </p>
 }
 
 fn headline(exchange: Exchange, name: Str) -> Text {

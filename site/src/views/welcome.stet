@@ -1,6 +1,6 @@
 // The first screen.
 import ../game
-import ./move_button { MoveButton }
+import ./shared/move_button { MoveButton }
 
 pub view WelcomePanel() {
   <hgroup>

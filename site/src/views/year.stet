@@ -4,8 +4,9 @@ import ../game
 import ../habits { Habit }
 import ../life { most_fondness }
 import ../story/script
-import ./habit_tag { HabitTag }
-import ./move_button { MoveButton }
+import ./shared/habit_tag { HabitTag }
+import ./shared/last_year { LastYear }
+import ./shared/move_button { MoveButton }
 
 pub view YearPanel() {
   live age = game.life.age()
@@ -59,21 +60,4 @@ fn stakes(age: Int) -> Text {
   name = game.cast.name(person)
   if game.life.fondness(person) == most_fondness { return "{name} couldn’t be fonder of you." }
   "Whatever you do, being here for this wins a heart from {name}."
-}
-
-// What came of the year before this one, if you were there for it.
-pub view LastYear() {
-  <div class="last-year" aria-live="polite">
-    if game.life.diary().last() is some(year) and year.age + 1 == game.life.age() {
-      <p key={year.age} style.border-color={year.habit.color}>
-        {game.cast.fill_in(script.outcome_at(year.age, year.habit))}
-      </p>
-    } else if game.life.lakes.is_empty() {
-      <p>
-        "The first nine years go by in a blur of jam. Whatever you do from here on becomes a habit."
-      </p>
-    } else {
-      <p>"You wash up the cups, and pick up the life where the other you left it."</p>
-    }
-  </div>
 }

@@ -1,15 +1,12 @@
 // Years to read back, with whatever you said about them in a kitchen, and the promises that fell
 // due in them.
-import ../bends { last_age }
-import ../game
-import ../habits { Habit }
-import ../kitchen { Exchange }
-import ../past { Year }
-import ../promises { Call }
-import ../story/script
-import ./call { outcome_of }
+import ../../bends { last_age }
+import ../../game
+import ../../past { Year }
+import ../../promises
+import ../../story/script
 import ./habit_tag { HabitTag }
-import ./visitors { quoted }
+import ./wording { Account, looking_back, outcome_of, quoted }
 
 pub view Diary(years: List<Year>, label: Str) {
   <ol class="diary" aria-label={label} tabindex="0">
@@ -47,34 +44,4 @@ view FellDue(age: Int) {
       "The promise that you made to {name} at {promise.made_at} fell due. " <b>"You missed it."</b>
     </p>
   }
-}
-
-// What a year brought, what you did, and what came of it.
-pub view Account(age: Int, habit: Habit) {
-  "{game.cast.fill_in(script.prompt_at(age))} "
-  if script.episode_at(age) is not none { <b>"{script.choice_at(age, habit)}. "</b> }
-  {game.cast.fill_in(script.outcome_at(age, habit))}
-}
-
-// What you said at the door, and how it stands now. `truth` is none while you don't know it.
-pub fn looking_back(exchange: Exchange, truth: Habit?) -> Text {
-  name = game.cast.name(exchange.asker)
-  :bluff(story) = exchange.reply else return "You told {name} that you didn’t remember."
-  verdict = if truth is none {
-    "{name} believes it. It may or may not be true."
-  } else if truth == story {
-    "It was true."
-  } else if exchange.verdict == :caught {
-    "{name} knew better."
-  } else if game.life.calls.first_where(call => exposes(call, exchange)) is some(call) {
-    "It wasn’t true, and {name} found that out when you were {call.promise.due_at}."
-  } else {
-    "It wasn’t true, and {name} still believes it."
-  }
-
-  "You told {name}, “{script.answer_at(exchange.age, story)}” {verdict}"
-}
-
-fn exposes(call: Call, exchange: Exchange) -> Bool {
-  call.promise.made_at == exchange.age and call.undeceived.has(exchange.asker)
 }

@@ -1,6 +1,6 @@
 // The loop that keeps a canvas moving.
 import browser
-import ../draw/pen { Pen }
+import ../../draw/pen { Pen }
 
 // Calls `paint` for each frame, with the seconds since the last one. For someone who has asked for
 // less motion, no time passes, and `paint` is given none.

@@ -1,7 +1,7 @@
 // Every button in the panel that starts a life or makes a move. A run of quick presses on these
 // hurries through dull years, and stops at anything else until you pause.
-import ../game
-import ../presses
+import ../../game
+import ../../presses
 
 pub view MoveButton(on.press, is_disabled: Bool = false, children: view(), ...button) {
   // A disabled button hears no click, but a press on it still keeps a run going.

@@ -1,12 +1,6 @@
-import ../epitaph
-import ../habits { Habit }
+import ../../habits { Habit }
 
 // A habit's name, beside the color that its years have on the map.
 pub view HabitTag(habit: Habit) {
   <span class="habit-tag"><i style.background-color={habit.color}></i>{habit.label}</span>
-}
-
-// As in "keeping busy and slipping away".
-pub fn in_words(list: [Habit]) -> Text {
-  epitaph.listed(list.map(habit => habit.label.lower_ascii()))
 }

@@ -1,4 +1,4 @@
-import ../draw/pen { Area, sheet_height, sheet_width }
+import ../../draw/pen { Area, sheet_height, sheet_width }
 
 // Puts a control over part of a picture, so that the browser does the pointing and the focusing.
 pub view Overlay(area: Area, children: view()) {
