@@ -102,6 +102,7 @@ h1 {
 
 .panel [tabindex="-1"] { outline: none }
 
+/* views/shared/sight.stet scrolls to a heading and a neck's warning, and this keeps them off the edge. */
 #heading,
 #due { scroll-margin-block: 0.5rem }
 
@@ -499,18 +500,23 @@ h1 {
 .promises [data-status="open"] b { color: #7a3d8f }
 .promises [data-status="kept"] b { color: #2f6f38 }
 
-/* During a call, or at a neck that warns of one, the map makes room for the list beside the choices.
-   views/sight.stet has this width too. */
+/* The layouts, which views/shared/layout.stet chooses among */
+
+/* During a call, or at a neck that warns of one, the map makes room for the list beside the choices. */
 @media (min-width: 66rem) {
-  .game:has(#call) { grid-template-columns: minmax(0, 1fr) 18rem 25rem }
-  .game:has(#call, #due) .panel { grid-column: 3; align-self: start }
-  .game:has(#call, #due) .promises { grid-column: 2; grid-row: 2 / span 2 }
-  .game:has(#call, #due) .promises h3 small { display: block }
+  /* layout.stet reads this, so that it needn't know the width. */
+  :root { --is-wide: true }
+
+  .game:not([data-layout="usual"]) .panel { grid-column: 3; align-self: start }
+  .game:not([data-layout="usual"]) .promises { grid-column: 2; grid-row: 2 / span 2 }
+  .game:not([data-layout="usual"]) .promises h3 small { display: block }
+
+  .game[data-layout="call"] { grid-template-columns: minmax(0, 1fr) 18rem 25rem }
 
   /* At a neck the list is narrower, so that in a window of 1280 the map keeps its words. */
-  .game:has(#due) { grid-template-columns: minmax(0, 1fr) 14rem 25rem }
-  .game:has(#due) .promises header { flex-wrap: wrap; row-gap: 0 }
-  .game:has(#due) .promises header small { order: 1; width: 100% }
+  .game[data-layout="warning"] { grid-template-columns: minmax(0, 1fr) 14rem 25rem }
+  .game[data-layout="warning"] .promises header { flex-wrap: wrap; row-gap: 0 }
+  .game[data-layout="warning"] .promises header small { order: 1; width: 100% }
 }
 
 @media (max-width: 58rem) {
@@ -532,7 +538,7 @@ h1 {
   .standing { padding: 0.4rem }
 
   /* During a call, the list comes straight after it. */
-  .game:has(#call) .standing { order: 1 }
+  .game[data-layout="call"] .standing { order: 1 }
 }
 
 /* This has to win over every rule that animates, however specific that is. */

@@ -12,6 +12,7 @@ import ./views/kitchen_picture { KitchenPicture }
 import ./views/map { RiverMap }
 import ./views/neck { CrossingPanel, NeckPanel }
 import ./views/promise_list { PromiseList }
+import ./views/shared/layout
 import ./views/standing { Standing }
 import ./views/visitors { VisitorsPanel }
 import ./views/welcome { WelcomePanel }
@@ -27,7 +28,7 @@ claim never uses Storage.set except [saving.save]
 view Page() {
   if not saving.is_loaded { return }
 
-  <main class="light game" on.keydown={ignore_held_enter(event)}>
+  <main class="light game" data-layout={layout.current.name} on.keydown={ignore_held_enter(event)}>
     <header>
       <h1>"Skip the Dull Parts"</h1>
       if game.seed is not none {

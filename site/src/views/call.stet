@@ -5,15 +5,16 @@ import ../story/calls
 import ./shared/hearts { StandingNow }
 import ./shared/last_year { LastYear }
 import ./shared/move_button { MoveButton }
-import ./shared/sight
+import ./shared/sight { ArrivingHeading, ArrivingVerdict }
 import ./shared/wording { outcome_of, quoted }
 
 pub view CallPanel(promise: Promise) {
   if not promise.is_last() { <LastYear/> }
-  <hgroup id="heading" on.mount={sight.show_card_and_heading("call")}>
-    <p class="eyebrow">"Age {promise.due_at} · what you promised at {promise.made_at}"</p>
-    <h2>"{game.cast.name(promise.person)} calls"</h2>
-  </hgroup>
+  <ArrivingHeading
+    eyebrow="Age {promise.due_at} · what you promised at {promise.made_at}"
+    title="{game.cast.name(promise.person)} calls"
+    down_to="call"
+  />
   <p class="prompt" id="call" tabindex="-1" autofocus>
     {game.cast.fill_in(calls.about(promise).prompt)}
   </p>
@@ -42,8 +43,7 @@ pub view CallPanel(promise: Promise) {
 pub view VerdictPanel(call: Call) {
   live name = game.cast.name(call.promise.person)
 
-  <div class="reaction" id="verdict" data-verdict={call.status().name} role="status">
-    <h2 id="heading" on.mount={sight.show_heading(down_to: "verdict")}>{headline(call)}</h2>
+  <ArrivingVerdict headline={headline(call)} outcome={call.status().name}>
     if call.answer is :offer(habit) and habit != call.truth {
       <p class="said">{quoted(call.promise.made_at, habit)}</p>
     }
@@ -58,7 +58,7 @@ pub view VerdictPanel(call: Call) {
       </p>
       <StandingNow person={person}/>
     }
-  </div>
+  </ArrivingVerdict>
   <MoveButton class="primary onward" id="onward" autofocus on.press={game.play(:end_call)}>
     if call.promise.is_last() { "Cast off" } else { "Get on with the year" }
   </MoveButton>

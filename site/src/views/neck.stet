@@ -6,22 +6,19 @@ import ../pinching
 import ../story/script
 import ./shared/last_year { LastYear }
 import ./shared/move_button { MoveButton }
-import ./shared/sight
+import ./shared/sight { ArrivingHeading }
 import ./shared/wording { in_words }
 
 pub view NeckPanel(bend: Bend) {
   live dull = script.dull_years_in(bend)
   live due = game.life.promise_due_in(bend)
 
-  fn bring_into_sight() {
-    if @due is none { sight.show_heading() } else { sight.show_card_and_heading("due") }
-  }
-
   <LastYear/>
-  <hgroup id="heading" on.mount={bring_into_sight()}>
-    <p class="eyebrow">"A bend ahead · {bend.ages()}"</p>
-    <h2>{bend.title}</h2>
-  </hgroup>
+  <ArrivingHeading
+    eyebrow="A bend ahead · {bend.ages()}"
+    title={bend.title}
+    down_to={if @due is none { none } else { some("due") }}
+  />
   <p class="prompt">
     "{bend.length()} years: {@dull} dull ones, and {bend.length() - @dull} that people will remember."
   </p>

@@ -5,7 +5,7 @@ import ../kitchen { Exchange, Kitchen, Question }
 import ../story/script
 import ./shared/hearts { StandingNow }
 import ./shared/move_button { MoveButton }
-import ./shared/sight
+import ./shared/sight { ArrivingHeading, ArrivingVerdict }
 import ./shared/wording { Account, in_words, quoted }
 
 pub view VisitorsPanel(kitchen: Kitchen, bend: Bend) {
@@ -58,10 +58,11 @@ view Arrival(kitchen: Kitchen, bend: Bend) {
 view Asking(question: Question) {
   live mystery = script.mystery_at(question.age)
 
-  <hgroup id="heading" on.mount={sight.show_heading(down_to: "question")}>
-    <p class="eyebrow">"{@mystery.topic.label} · aged {question.age}"</p>
-    <h2>"{game.cast.name(question.asker)} asks"</h2>
-  </hgroup>
+  <ArrivingHeading
+    eyebrow="{@mystery.topic.label} · aged {question.age}"
+    title="{game.cast.name(question.asker)} asks"
+    down_to="question"
+  />
   <p class="prompt" id="question" tabindex="-1" autofocus>
     "“{game.cast.fill_in(script.question_at(question.age, question.asker))}”"
   </p>
@@ -88,10 +89,7 @@ view Asking(question: Question) {
 view Reaction(exchange: Exchange) {
   live name = game.cast.name(exchange.asker)
 
-  <div class="reaction" id="verdict" data-verdict={exchange.verdict.name} role="status">
-    <h2 id="heading" on.mount={sight.show_heading(down_to: "verdict")}>
-      {headline(exchange, @name)}
-    </h2>
+  <ArrivingVerdict headline={headline(exchange, @name)} outcome={exchange.verdict.name}>
     <p class="said">
       if exchange.reply is :bluff(habit) {
         {quoted(exchange.age, habit)}
@@ -104,7 +102,7 @@ view Reaction(exchange: Exchange) {
     if exchange.truth is some(habit) {
       <p class="truth"><Account age={exchange.age} habit={habit}/></p>
     }
-  </div>
+  </ArrivingVerdict>
 }
 
 fn headline(exchange: Exchange, name: Str) -> Text {

@@ -1,15 +1,29 @@
-// A new screen takes the old one's place in the panel, wherever the page has been scrolled to.
+// Headings that scroll into sight as they arrive. A new screen comes up wherever the page has been
+// scrolled to, so without them you could miss a neck's warning, a question or a verdict.
+import ./layout
 
-// Scrolls only as far as it takes to show what's between the elements "heading" and `down_to`. If
-// that doesn't all fit, the heading wins.
-pub fn show_heading(down_to: Str = "heading") {
-  Window.scroll_into_view(down_to)
-  Window.scroll_into_view("heading")
+// The element whose id is `down_to` comes into sight too, if it fits.
+pub view ArrivingHeading(eyebrow: Str, title: Str, down_to: Str?) {
+  <hgroup id={heading_id} on.mount={bring_into_sight(down_to)}>
+    <p class="eyebrow">{eyebrow}</p>
+    <h2>{title}</h2>
+  </hgroup>
 }
 
-// In a wide window, style.css moves the list of promises up from the foot of the page, where you
-// may have been reading it.
-pub fn show_card_and_heading(down_to: Str) {
-  if Window.matches_media("(min-width: 66rem)") { Window.scroll("html", 0, 0) }
-  show_heading(down_to: down_to)
+// What came of your answer, at the door or in a call. style.css colors the headline by `outcome`.
+pub view ArrivingVerdict(headline: Str, outcome: Str, children: view()) {
+  <div class="reaction" id="verdict" data-verdict={outcome} role="status">
+    <h2 id={heading_id} on.mount={bring_into_sight("verdict")}>{headline}</h2>
+    children()
+  </div>
+}
+
+const heading_id = "heading"
+
+// Scrolls only as far as it takes. The heading goes last, so that it wins if they don't both fit.
+fn bring_into_sight(down_to: Str?) {
+  // The list has just moved up from the foot of the page, where you may have been reading it.
+  if layout.is_list_beside_panel() { Window.scroll("html", 0, 0) }
+  if down_to is some(id) { Window.scroll_into_view(id) }
+  Window.scroll_into_view(heading_id)
 }
