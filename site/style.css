@@ -9,7 +9,14 @@
   --page: #ebe1c9;
   --sheet: #fbf6e9;
   --rule: #d8cbab;
-  --lift: 0 1px 2px rgb(60 45 20 / 0.2), 0 8px 24px -10px rgb(60 45 20 / 0.35);
+  --bright-sheet: #fffdf6;
+  --note-paper: #f8ecbf;
+  --warning-red: #a8321f;
+  --warning-ink: #96391f;
+  --good-green: #2f6f38;
+  --promise-purple: #7a3d8f;
+  --umber: 60 45 20;
+  --lift: 0 1px 2px rgb(var(--umber) / 0.2), 0 8px 24px -10px rgb(var(--umber) / 0.35);
 }
 
 html,
@@ -145,13 +152,13 @@ h1 {
   font-size: 0.85rem;
 }
 
-.worn-out { color: #96391f }
+.worn-out { color: var(--warning-ink) }
 
 .overdue,
 .found-out {
   padding-left: 0.8rem;
-  border-left: 3px solid #a8321f;
-  color: #96391f;
+  border-left: 3px solid var(--warning-red);
+  color: var(--warning-ink);
   font-size: 0.95rem;
 }
 
@@ -191,7 +198,7 @@ h1 {
   padding: 0.35rem 0.8rem;
   border: 1px solid var(--rule);
   border-radius: 8px;
-  background: #fffdf6;
+  background: var(--bright-sheet);
   font-size: 0.95rem;
   line-height: 1.3;
   text-align: start;
@@ -259,7 +266,7 @@ h1 {
   right: -0.3em;
   width: 1.6em;
   border-radius: 50%;
-  background: #2c6479;
+  background: var(--primary);
   color: white;
   box-shadow: 0 0 0 2px white;
   font: 700 clamp(0.55rem, 1.1vw, 0.85rem) / 1.6 var(--font-sans);
@@ -286,12 +293,12 @@ h1 {
   margin: 0;
   padding: 0.4rem 0.7rem 0.5rem;
   border-radius: 4px;
-  background: #f8ecbf;
-  box-shadow: 0 1px 2px rgb(60 45 20 / 0.25);
+  background: var(--note-paper);
+  box-shadow: 0 1px 2px rgb(var(--umber) / 0.25);
   animation: appear 0.4s;
 }
 
-.hints .photo { background: #fffdf6 }
+.hints .photo { background: var(--bright-sheet) }
 .hints small { color: var(--faded-ink); font-size: 0.74rem }
 .hints p { font: 0.98rem / 1.25 var(--font-heading) }
 
@@ -305,8 +312,8 @@ h1 {
   animation: appear 0.4s;
 }
 
-.reaction:is([data-verdict="caught"], [data-verdict="botched"]) h2 { color: #a8321f }
-.reaction:is([data-verdict="remembered"], [data-verdict="believed"], [data-verdict="kept"]) h2 { color: #2f6f38 }
+.reaction:is([data-verdict="caught"], [data-verdict="botched"]) h2 { color: var(--warning-red) }
+.reaction:is([data-verdict="remembered"], [data-verdict="believed"], [data-verdict="kept"]) h2 { color: var(--good-green) }
 .standing-now { color: var(--faded-ink) }
 .said { color: var(--faded-ink); font: italic 1.05rem / 1.3 var(--font-heading) }
 
@@ -359,7 +366,7 @@ h1 {
   margin-top: 0.35rem;
   padding: 0.4rem 0.6rem;
   border-radius: 4px;
-  background: #f8ecbf;
+  background: var(--note-paper);
   font-size: 0.92rem;
   font-style: italic;
 }
@@ -367,7 +374,7 @@ h1 {
 .diary p.fell-due {
   margin: 0.15rem 0 0.35rem;
   padding-left: 0.6rem;
-  border-left: 3px solid #7a3d8f;
+  border-left: 3px solid var(--promise-purple);
 }
 
 /* The sea */
@@ -492,13 +499,13 @@ h1 {
   gap: 0.5rem;
 }
 
-.promises b { margin-left: auto; color: #96391f; font-size: 0.78rem }
+.promises b { margin-left: auto; color: var(--warning-ink); font-size: 0.78rem }
 .promises small { color: var(--faded-ink); font: 0.74rem var(--font-sans) }
 .promises h3 small { letter-spacing: 0; text-transform: none }
 .promises p { font: 0.98rem / 1.25 var(--font-heading) }
 .promises [data-status="open"] { background: var(--sheet) }
-.promises [data-status="open"] b { color: #7a3d8f }
-.promises [data-status="kept"] b { color: #2f6f38 }
+.promises [data-status="open"] b { color: var(--promise-purple) }
+.promises [data-status="kept"] b { color: var(--good-green) }
 
 /* The layouts, which views/shared/layout.stet chooses among */
 

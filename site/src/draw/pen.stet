@@ -1,4 +1,4 @@
-// Short ways to say the things that both pictures draw.
+// Short ways to say the things that the map, the kitchen and the shore all draw.
 import browser
 import math { tau }
 import ./curve { Point }
@@ -11,6 +11,7 @@ pub const sheet_height = 620.0
 
 pub const ink = "#3a3128"
 pub const paper = "#f4ead2"
+pub const ivory = "#fffaf0"
 
 pub fn serif(size: F64, style: Str = "") -> Text {
   "{style} {size}px 'Iowan Old Style', 'Palatino Linotype', Palatino, Georgia, serif"

@@ -5,7 +5,7 @@ import ../people { Cast }
 import ../story/scene { Backdrop }
 import ./curve { at }
 import ./figure
-import ./pen { Area, Pen, block, disc, ink, line, oval, serif, shape, words }
+import ./pen { Area, Pen, block, disc, ink, ivory, line, oval, serif, shape, words }
 
 // The size of the picture itself, inside its white border.
 const width = 156.0
@@ -21,7 +21,7 @@ pub fn paint(pen: Pen, snapshot: Snapshot, cast: Cast, frame: Area, tilt: F64) {
   pen.rotate(tilt)
   pen.translate(-frame.width / 2.0, -frame.height / 2.0)
   block(pen, Area(3.0, 5.0, frame.width, frame.height), "rgb(40 25 10 / 0.22)")
-  block(pen, Area(0.0, 0.0, frame.width, frame.height), "#fffaf0")
+  block(pen, Area(0.0, 0.0, frame.width, frame.height), ivory)
   label = at(frame.width / 2.0, frame.height - 16.0)
   words(pen, "Aged {snapshot.age}", label, serif(19.0, "italic"), ink)
   pen.translate((frame.width - width) / 2.0, 8)

@@ -7,7 +7,8 @@ import ./chart { Chart, Motion, breakthrough }
 import ./course
 import ./curve { Point, at, mix, progress }
 import ./pen {
-  Area, Pen, arc, block, disc, ink, line, oval, serif, shape, sheet_height, sheet_width, words,
+  Area, Pen, arc, block, disc, ink, ivory, line, oval, serif, shape, sheet_height, sheet_width,
+  words,
 }
 
 const water = "#6db1c4"
@@ -119,7 +120,7 @@ fn year_mark(pen: Pen, age: Int, chart: Chart) {
   point = course.year_mark(age)
   radius = if script.episode_at(age) is none { 3.6 } else { 6.5 }
   if chart.diary.first_where(year => year.age == age) is some(year) {
-    disc(pen, point, radius + 3.0, "#fffaf0")
+    disc(pen, point, radius + 3.0, ivory)
     disc(pen, point, radius + 1.4, year.habit.color)
   } else {
     arc(pen, point, radius - 0.8, (0.0, 1.0), 1.5, "rgb(255 255 255 / 0.9)")
@@ -131,10 +132,10 @@ fn flag(pen: Pen, foot: Point, is_small: Bool) {
   size = if is_small { 1.6 } else { 1.0 }
   top = foot - at(0.0, 30.0 * size)
   pennant = [top, top + at(22.0, 7.0) * size, top + at(0.0, 15.0) * size, top]
-  line(pen, pennant, 4.0, "#fffaf0")
+  line(pen, pennant, 4.0, ivory)
   line(pen, [foot, top], 2.0 * size, ink)
   shape(pen, pennant, promise_color)
-  disc(pen, foot, 8.0, "#fffaf0")
+  disc(pen, foot, 8.0, ivory)
   disc(pen, foot, 6.0, promise_color)
 }
 
@@ -159,7 +160,7 @@ fn pincers(pen: Pen, bend: Bend, motion: Motion, is_small: Bool) {
   for side in [-1.0, 1.0] {
     tip = neck + at(gap * side, 0.0)
     arrow = [tip, tip + at(19.0 * side, -12.0), tip + at(19.0 * side, 12.0), tip]
-    line(pen, arrow, 5.0, "#fffaf0")
+    line(pen, arrow, 5.0, ivory)
     shape(pen, arrow, pincer_color)
   }
 
@@ -177,7 +178,7 @@ fn boat(pen: Pen, point: Point, seconds: F64) {
   hull = [at(-18.0, -4.0), at(19.0, -4.0), at(11.0, 7.0), at(-12.0, 7.0), at(-18.0, -4.0)]
   sail = [at(1.0, -38.0), at(17.0, -8.0), at(1.0, -8.0), at(1.0, -38.0)]
   jib = [at(-3.0, -31.0), at(-3.0, -8.0), at(-15.0, -8.0), at(-3.0, -31.0)]
-  for (part, color) in [(hull[..], "#7a3f2a"), (sail[..], "#fffaf0"), (jib[..], "#f0c9a0")] {
+  for (part, color) in [(hull[..], "#7a3f2a"), (sail[..], ivory), (jib[..], "#f0c9a0")] {
     shape(pen, part, color)
     line(pen, part, 1.4, ink)
   }

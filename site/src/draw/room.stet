@@ -5,7 +5,9 @@ import ../kitchen { Snapshot, Spot }
 import ../people { Cast, Person }
 import ./curve { Point, at }
 import ./figure { Mood }
-import ./pen { Area, Pen, arc, block, disc, ink, line, oval, shape, sheet_height, sheet_width }
+import ./pen {
+  Area, Pen, arc, block, disc, ink, ivory, line, oval, shape, sheet_height, sheet_width,
+}
 import ./photograph
 
 // `bend` is the one that was just skipped.
@@ -35,6 +37,8 @@ table decor(bend: Bend) -> (Str, Str, Str) {
 
 const floor_y = 510.0
 const wood = "#8a5f3e"
+const cream = "#faf3e2"
+const enamel = "#fbf8f0"
 const shade = "rgb(40 25 10 / 0.16)"
 
 pub fn paint(pen: Pen, room: Room, seconds: F64) {
@@ -74,7 +78,7 @@ fn wallpaper(pen: Pen, wall: Str, pattern: Str, style: Int) {
 }
 
 fn floor(pen: Pen) {
-  block(pen, Area(0.0, floor_y - 16.0, sheet_width, 16.0), "#faf3e2")
+  block(pen, Area(0.0, floor_y - 16.0, sheet_width, 16.0), cream)
   block(pen, Area(0.0, floor_y, sheet_width, sheet_height - floor_y), "#eadfc6")
   for row in 0..3 {
     for column in -2..14 {
@@ -94,7 +98,7 @@ fn tile_corner(column: Int, row: Int) -> Point {
 // Pike watches over the fence, unless he has come round.
 fn window_view(pen: Pen, room: Room, seconds: F64) {
   glass = Area(622.0, 216.0, 192.0, 124.0)
-  block(pen, glass.grown(9.0), "#faf3e2", 3.0)
+  block(pen, glass.grown(9.0), cream, 3.0)
   pen.save()
   block(pen, glass, "#c6e0ea")
   pen.clip()
@@ -109,7 +113,7 @@ fn window_view(pen: Pen, room: Room, seconds: F64) {
   }
 
   pen.restore()
-  line(pen, [at(718.0, 216.0), at(718.0, 340.0)], 6.0, "#faf3e2")
+  line(pen, [at(718.0, 216.0), at(718.0, 340.0)], 6.0, cream)
 }
 
 fn counter(pen: Pen, color: Str) {
@@ -129,7 +133,7 @@ fn counter(pen: Pen, color: Str) {
   // The sink.
   line(pen, [at(690.0, 360.0), at(690.0, 332.0)], 6.0, "#8d979b")
   arc(pen, at(676.0, 332.0), 14.0, (0.5, 1.0), 6.0, "#8d979b")
-  block(pen, Area(628.0, 358.0, 150.0, 26.0), "#fbf8f0", 5.0)
+  block(pen, Area(628.0, 358.0, 150.0, 26.0), enamel, 5.0)
 }
 
 fn front(pen: Pen, area: Area, knob: Point?) {
@@ -145,7 +149,7 @@ fn shelf(pen: Pen) {
   oval(pen, at(362.0, 263.0), 20.0, 12.0, "#f1dc9c")
   for (x, tall, color) in [(422.0, 44.0, "#b8432f"), (456.0, 32.0, "#d9961a")] {
     block(pen, Area(x, 284.0 - tall, 26.0, tall), color, 6.0)
-    block(pen, Area(x + 2.0, 279.0 - tall, 22.0, 8.0), "#faf3e2", 2.0)
+    block(pen, Area(x + 2.0, 279.0 - tall, 22.0, 8.0), cream, 2.0)
   }
 }
 
@@ -163,9 +167,9 @@ fn kettle(pen: Pen, base: Point, seconds: F64) {
 fn fridge(pen: Pen) {
   block(pen, Area(872.0, 146.0, 88.0, 50.0), "#b98f5e", 3.0)
   block(pen, Area(867.0, 136.0, 98.0, 15.0), "#9c7348", 3.0)
-  block(pen, Area(898.0, 163.0, 36.0, 18.0), "#faf3e2", 2.0)
+  block(pen, Area(898.0, 163.0, 36.0, 18.0), cream, 2.0)
   block(pen, Area(856.0, 196.0, 130.0, 326.0), shade, 16.0)
-  block(pen, Area(852.0, 194.0, 128.0, 324.0), "#fbf8f0", 16.0)
+  block(pen, Area(852.0, 194.0, 128.0, 324.0), enamel, 16.0)
   line(pen, [at(854.0, 300.0), at(978.0, 300.0)], 3.0, shade)
   for y in [246.0, 320.0] {
     line(pen, [at(868.0, y), at(868.0, y + 36.0)], 6.0, "#8d979b")
@@ -179,14 +183,14 @@ fn coat(pen: Pen) {
   line(pen, cloth + [cloth[0]], 10.0, "#e0b23c")
   line(pen, [at(240.0, 262.0), at(240.0, 410.0)], 2.0, shade)
   line(pen, [at(224.0, 258.0), at(240.0, 284.0), at(256.0, 258.0)], 3.0, shade)
-  block(pen, Area(251.0, 338.0, 15.0, 16.0), "#fffaf0")
+  block(pen, Area(251.0, 338.0, 15.0, 16.0), ivory)
   block(pen, Area(246.0, 348.0, 26.0, 30.0), "#c4962a", 4.0)
   disc(pen, at(240.0, 236.0), 5.0, ink)
 }
 
 fn door(pen: Pen, room: Room, color: Str, seconds: F64) {
   opening = Area(34.0, 160.0, 142.0, floor_y - 160.0)
-  block(pen, Area(24.0, 150.0, 162.0, floor_y - 150.0), "#faf3e2", 3.0)
+  block(pen, Area(24.0, 150.0, 162.0, floor_y - 150.0), cream, 3.0)
   (person, mood) = room.visitor else {
     block(pen, opening, color)
     block(pen, Area(56.0, 186.0, 98.0, 130.0), "#dcebee", 6.0)
@@ -204,7 +208,7 @@ fn door(pen: Pen, room: Room, color: Str, seconds: F64) {
 fn tea_table(pen: Pen) {
   oval(pen, at(560.0, 634.0), 300.0, 72.0, "#6f4a2f")
   oval(pen, at(560.0, 638.0), 292.0, 70.0, "#a5764c")
-  for (x, color) in [(470.0, "#fbf8f0"), (640.0, "#6db1c4")] {
+  for (x, color) in [(470.0, enamel), (640.0, "#6db1c4")] {
     oval(pen, at(x, 600.0), 36.0, 8.0, "#efe6d2")
     arc(pen, at(x + 22.0, 578.0), 10.0, (0.0, 1.0), 5.0, color)
     block(pen, Area(x - 21.0, 560.0, 42.0, 41.0), color, 8.0)

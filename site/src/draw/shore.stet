@@ -4,7 +4,7 @@ import ../bends { last_age }
 import ../people { Cast, Person }
 import ./curve { Point, at, mix }
 import ./figure
-import ./pen { Area, Pen, arc, block, disc, line, oval, shape, sheet_height, sheet_width }
+import ./pen { Area, Pen, arc, block, disc, ivory, line, oval, shape, sheet_height, sheet_width }
 
 const horizon = 300.0
 const sun = at(690.0, horizon - 18.0)
@@ -94,7 +94,7 @@ fn boat(pen: Pen, point: Point, scale: F64, seconds: F64) {
   oval(pen, at(0.0, 20.0), 96.0, 11.0, "rgb(25 50 75 / 0.3)")
   pen.rotate(0.03 * (seconds * 1.2).sin())
   block(pen, Area(6.0, -196.0, 5.0, 190.0), "#4b3426")
-  shape(pen, [at(15.0, -192.0), at(96.0, -30.0), at(15.0, -30.0)], "#fffaf0")
+  shape(pen, [at(15.0, -192.0), at(96.0, -30.0), at(15.0, -30.0)], ivory)
   shape(pen, [at(2.0, -170.0), at(2.0, -60.0), at(-40.0, -60.0)], "#f0c9a0")
   figure.paint(pen, figure.your_look(last_age), :glad, at(-56.0, 14.0), 1.0)
   shape(pen, [at(-92.0, -16.0), at(100.0, -16.0), at(64.0, 22.0), at(-68.0, 22.0)], "#7a3f2a")
