@@ -104,10 +104,14 @@ class Browser:
     def before_each_page(self, script):
         self.send("Page.addScriptToEvaluateOnNewDocument", source=script)
 
-    def store_old_save(self, moves):
-        """Leaves a life where the game kept it before it could outlast a crash."""
+    def store_in_former_place(self, moves, has_promises=True):
+        """Leaves a life for the game to open, if it has saved none in the current place.
+
+        The former place is a plain key of localStorage, which a script can write. How the current
+        one is laid out is Stet's own business, and may change.
+        """
         self.visit("/icon.svg", until="svg")
-        save = json.dumps({"seed": 1, "has_promises": True, "moves": moves})
+        save = json.dumps({"seed": 1, "has_promises": has_promises, "moves": moves})
         self.run(f"localStorage.setItem('life', {json.dumps(save)})")
 
     def press(self, selector):

@@ -11,7 +11,7 @@ from chromium import AT_SEA, BUSY, NEAR_THE_SEA, expect
 START_OVER = ["main > header button", "dialog .danger"]
 FIRST_SCREEN = "This is your life. Most of it is admin."
 
-# Each has the moves of a life that an older game saved, if any, and then some buttons to press
+# Each has the moves of a life in the former place, if any, and then some buttons to press
 # before each crash, with the heading that they lead to.
 STORIES = [
     (None, [
@@ -45,10 +45,10 @@ def crash_and_compare(browser):
     expect(browser.run("screens"), [screen])
 
 
-for old_moves, steps in STORIES:
+for former_moves, steps in STORIES:
     with chromium.browser() as browser:
-        if old_moves:
-            browser.store_old_save(old_moves)
+        if former_moves:
+            browser.store_in_former_place(former_moves)
             browser.quit()
             browser.start()
         browser.visit()

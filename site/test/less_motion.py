@@ -47,7 +47,8 @@ def take_tours(preference):
         with chromium.browser() as browser:
             browser.send("Emulation.setEmulatedMedia",
                          features=[{"name": "prefers-reduced-motion", "value": preference}])
-            browser.store_old_save(moves)
+            # A script can write to the former place, while the current one's layout is Stet's own.
+            browser.store_in_former_place(moves)
             browser.before_each_page(LISTENER)
             browser.visit()
             for button in buttons:
