@@ -44,7 +44,7 @@ pub type Move =
 
 pub Move is Json
 
-// In a life that was begun before there were calls, `has_promises` is false and none falls due.
+// A life without promises was begun before the game had them, and none falls due in it.
 pub type Life {
   seed: Seed,
   pub readonly has_promises: Bool,
